@@ -1,0 +1,21 @@
+// How strong a stimulus is, in the lab's own unit. Levels are exact decimals, so a staircase that
+// steps down and up again returns to the very same level.
+
+pub type Millionths = Decimal(6)
+
+// The bounds leave room to add or subtract any two levels.
+pub type Level = Millionths where -1_000_000_000_000 < it < 1_000_000_000_000
+
+pub fn read(text: Str) -> Level? { Level.of(try Millionths.read(text)) }
+
+pub fn text(level: Level) -> Text { level.text().without_trailing_zeros() }
+
+test "a level is written without needless zeros" {
+  expect text(0.25) == "0.25" and text(-30) == "-30" and text(0) == "0"
+}
+
+test "what's written reads back" (level: Level) { expect read(text(level)) == level }
+
+test "a level that would be rounded or doesn't fit is refused" {
+  expect read(each("0.0000001", "1000000000000", "-1000000000000", "faint", "")) is none
+}

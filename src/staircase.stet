@@ -1,0 +1,133 @@
+// One up-down staircase, which closes in on the level that an observer can just see.
+import ./level { Level }
+import ./response { Response }
+
+pub type Step = Level where it > 0
+
+pub data Procedure {
+  start: Level,
+  lowest: Level,
+  highest: Level,
+  steps: List<Step>,  // Each reversal moves on to the next size, and the last one stays.
+  down: Int,          // This many correct answers in a row make the stimulus fainter.
+  up: Int,            // This many mistakes in a row make it stronger.
+  discard: Int,       // The estimate leaves out this many reversals at the start.
+} where lowest <= start <= highest, steps.size >= 1, down >= 1, up >= 1, discard >= 0
+
+pub type Direction = fainter | stronger
+
+pub data Move {
+  direction: Direction,
+  to: Level,
+  reversal: Int?,      // If the direction changed, this is which reversal it was, counted from 1.
+  is_cut_short: Bool,  // The end of the range left no room for a whole step.
+}
+
+pub type Staircase {
+  pub readonly procedure: Procedure,
+  pub readonly level: Level,
+  pub readonly direction: Direction? = none,
+  pub readonly reversals: List<Level> = [],
+  pub readonly correct_streak: Int = 0,
+  pub readonly wrong_streak: Int = 0,
+}
+  claim @procedure.lowest <= @level <= @procedure.highest
+  claim 0 <= @correct_streak < @procedure.down and 0 <= @wrong_streak < @procedure.up
+
+pub fn Staircase.new(take procedure: Procedure) -> Staircase {
+  claim result.level == old procedure.start and result.reversals.is_empty()
+
+  Staircase { level: procedure.start, procedure }
+}
+
+// Takes in the response to a trial at the current level, and returns the move that it caused.
+pub fn Staircase.record(edit self, response: Response) -> Move? {
+  claim @procedure == old @procedure
+  claim if response == :spoiled { result is none and identical(self, old self) }
+
+  // It moves just when a streak is complete, and any other answer ends the streak.
+  claim if response == :correct {
+    (result is not none) == (old @correct_streak + 1 == @procedure.down)
+      and @correct_streak == (if result is none { old @correct_streak + 1 } else { 0 })
+      and @wrong_streak == 0
+  }
+
+  claim if response == :wrong {
+    (result is not none) == (old @wrong_streak + 1 == @procedure.up)
+      and @wrong_streak == (if result is none { old @wrong_streak + 1 } else { 0 })
+      and @correct_streak == 0
+  }
+
+  // A move goes the right way, and gets somewhere unless the range ends there.
+  claim if result is none { @level == old @level and @direction == old @direction }
+  claim if result is some(move) {
+    move.to == @level
+      and @direction == move.direction
+      and if response == :correct {
+        move.direction == :fainter and (@level < old @level or @level == @procedure.lowest)
+      } else {
+        move.direction == :stronger and (@level > old @level or @level == @procedure.highest)
+      }
+  }
+
+  // Every change of direction is kept and returned, and nothing else counts as one.
+  claim if old @direction is not none and @direction != old @direction {
+    @reversals == old @reversals + [old @level]
+      and result is some(move)
+      and move.reversal == @reversals.size
+  } else {
+    @reversals == old @reversals and not (result is some(move) and move.reversal is not none)
+  }
+
+  match response {
+    :spoiled => none
+    :correct => {
+      @wrong_streak = 0
+      if @correct_streak + 1 == @procedure.down { return @move(:fainter) }
+      @correct_streak += 1
+      none
+    }
+    :wrong => {
+      @correct_streak = 0
+      if @wrong_streak + 1 == @procedure.up { return @move(:stronger) }
+      @wrong_streak += 1
+      none
+    }
+  }
+}
+
+fn Staircase.move(edit self, direction: Direction) -> Move {
+  is_reversal = @direction is some(last) and last != direction
+  if is_reversal { @reversals.push(@level) }
+
+  step = @procedure.steps[min(@reversals.size, @procedure.steps.size - 1)]
+  wanted = match direction {
+    :fainter => @level - step
+    :stronger => @level + step
+  }
+
+  @level = wanted.clamp(@procedure.lowest, @procedure.highest)
+  @direction = direction
+  @correct_streak = 0
+  @wrong_streak = 0
+  reversal = if is_reversal { some(@reversals.size) } else { none }
+  Move { direction, to: @level, reversal, is_cut_short: @level != wanted }
+}
+
+// The reversals that the estimate rests on. There's an even number of them, since one more peak
+// than troughs would pull the mean up.
+pub fn Staircase.counted_reversals(self) -> [Level] {
+  kept = max(@reversals.size - @procedure.discard, 0)
+  @reversals.last_items(kept - kept % 2)
+}
+
+// The mean of the counted reversals, or none if there are too few.
+pub fn Staircase.threshold(self) -> Level? {
+  counted = @counted_reversals()
+  if counted.is_empty() { return none }
+
+  var total: i128 = 0
+  for level in counted { total += level.units }
+  half = if total < 0 { -counted.size / 2 } else { counted.size / 2 }
+  Level.units(Int((total + half) / counted.size))
+}

@@ -1,0 +1,72 @@
+const two_down = Procedure {
+  start: 10,
+  lowest: 0,
+  highest: 12,
+  steps: [4, 2, 1],
+  down: 2,
+  up: 1,
+  discard: 0,
+}
+
+// Each letter is a response: c for correct, w for wrong and s for spoiled.
+fn after(procedure: Procedure, letters: Str) -> Staircase {
+  var staircase = Staircase(procedure)
+  for letter in letters.bytes {
+    _ = staircase.record(match letter {
+      'c' => :correct
+      'w' => :wrong
+      else => :spoiled
+    })
+  }
+
+  staircase
+}
+
+test "only answers in a row make a streak, and a spoiled trial doesn't end one" {
+  expect after(two_down, "c").level == 10
+  expect after(two_down, "cc").level == 6
+  expect after(two_down, "cssc").level == 6
+  expect after(two_down, "cwc").level == 12
+  expect after(Procedure { ..two_down, up: 2 }, "wcw").level == 10
+  expect after(Procedure { ..two_down, up: 2 }, "ww").level == 12
+}
+
+test "a reversal is at the level that was shown, and already takes the next step size" {
+  var staircase = after(two_down, "cccc")
+  expect staircase.record(:wrong)
+    == Move { direction: :stronger, to: 4, reversal: 1, is_cut_short: false }
+  expect staircase.reversals == [2]
+  expect after(two_down, "ccccwccwcc").reversals == [2, 4, 3, 4]
+}
+
+test "the range cuts a step short, and that still sets the direction" {
+  var staircase = after(two_down, "w")
+  expect staircase.record(:wrong)
+    == Move { direction: :stronger, to: 12, reversal: none, is_cut_short: true }
+  expect after(Procedure { ..two_down, start: 12 }, "wcc").reversals == [12]
+}
+
+test "the threshold is the mean of an even number of the last reversals" {
+  expect after(two_down, "ccccw").threshold() is none
+  expect after(two_down, "ccccwcc").threshold() == 3
+  expect after(two_down, "ccccwccw").threshold() == 3.5
+  expect after(two_down, "ccccwccwcc").threshold() == 3.25
+  expect after(Procedure { ..two_down, discard: 2 }, "ccccwccwcc").threshold() == 3.5
+  expect after(Procedure { ..two_down, discard: 3 }, "ccccwccwcc").threshold() is none
+  expect after(Procedure { ..two_down, discard: 9 }, "ccccwccwcc").threshold() is none
+}
+
+test "the mean is rounded half away from zero" {
+  fine = Procedure { ..two_down, start: 0, lowest: -1, steps: [0.000001], down: 1 }
+  expect after(fine, "wcw").threshold() == 0.000001
+  expect after(fine, "cwc").threshold() == -0.000001
+}
+
+test "a threshold lies among the reversals" (procedure: Procedure, responses: List<Response>) {
+  var staircase = Staircase(procedure)
+  for response in responses { _ = staircase.record(response) }
+  if staircase.threshold() is some(threshold) {
+    expect staircase.reversals.any(level => level <= threshold)
+    expect staircase.reversals.any(level => level >= threshold)
+  }
+}
