@@ -1,0 +1,71 @@
+// One trial, from the queue to the response. Nothing else in a session moves a staircase.
+import ./level { Level }
+import ./pass { Pass }
+import ./response { Response }
+import ./staircase { Move, Staircase }
+
+// Where a condition's level comes from. A staircase is known by its position in the session's list.
+pub type Source = constant(Level) | staircase(Size)
+
+pub data Trial { condition: Size, level: Level, response: Response, move: Move? }
+
+// Presents the next condition of the pass. `respond` is given that condition and its level, and may
+// fail, as when a script runs out.
+pub fn run<E>(
+  edit pass: Pass,
+  edit staircases: List<Staircase>,
+  sources: [Source],
+  respond: fn(Size, Level) -> Response fails E,
+) -> Trial {
+  require pass.done < pass.queue.size and sources.size == pass.declared.size
+  claim staircases.size == old staircases.size and pass.declared == old pass.declared
+  claim if fails {
+    identical(staircases, old staircases) and identical(pass, old pass)
+  }
+
+  claim if succeeds { result.condition == (old pass).next() }
+
+  // A staircase sets its trial's level, and takes the response. No other is touched.
+  claim if succeeds {
+    every at, before in old staircases {
+      if sources[result.condition] == :staircase(at) {
+        result.level == before.level
+          and (staircases[at], result.move) == after(before, result.response)
+      } else {
+        identical(staircases[at], before)
+      }
+    }
+  }
+
+  // A spoiled trial moves no staircase, and still has to be done.
+  claim if succeeds {
+    if result.response == :spoiled {
+      identical(staircases, old staircases)
+        and pass.completed() == (old pass).completed()
+        and pass.waiting().has(result.condition)
+    } else {
+      pass.completed() == (old pass).completed() + [result.condition]
+    }
+  }
+
+  condition = pass.queue[pass.done]
+  level = match sources[condition] {
+    :constant(constant) => constant
+    :staircase(at) => staircases[at].level
+  }
+
+  response = respond(condition, level)
+  move = match sources[condition] {
+    :constant(_) => none
+    :staircase(at) => staircases[at].record(response)
+  }
+
+  if response == :spoiled { pass.put_back_next() } else { pass.complete_next() }
+  Trial { condition, level, response, move }
+}
+
+spec fn after(before: Staircase, response: Response) -> (Staircase, Move?) {
+  var staircase = before
+  move = staircase.record(response)
+  (staircase, move)
+}
