@@ -1,0 +1,94 @@
+// The shape of a design file, with no regard to its meaning: a statement is a line of words, and
+// one that ends in `{` owns the statements up to a line with `}`.
+import ./conditions { Count }
+import ./level { Level }
+
+pub data Mistake { line: Int, message: Text }
+
+pub data Statement { line: Int, keyword: Text, arguments: List<Text>, body: List<Statement>? }
+
+// Blocks are read and run by recursion, which needs some bound to stay within the stack.
+const max_nesting = 1000
+
+pub fn read(text: Str) -> List<Statement> {
+  var open = List<Statement>(), outer = List<List<Statement>>(), current = List<Statement>()
+  for index, source in text.trim_prefix("\u{FEFF}").lines() {
+    line = index + 1
+    var words = split_words(line, source)
+    if words.is_empty() { continue }
+
+    if words == ["}"] {
+      head = open.pop() else fail Mistake { line, message: "this } has nothing to close" }
+      body = replace(edit current, outer.pop() else panic("each open statement has an outer list"))
+      current.push(Statement { ..head, body })
+      continue
+    }
+
+    has_body = words.size > 1 and words.last() == "\{"
+    if has_body { _ = words.pop() }
+    if words.has("\{") or words.has("}") {
+      fail Mistake {
+        line,
+        message: "put \{ at the end of the line it belongs to, and } on a line of its own",
+      }
+    }
+
+    keyword = words.remove(0)
+    statement = Statement { line, keyword, arguments: words, body: none }
+    if not has_body {
+      current.push(statement)
+      continue
+    }
+
+    if open.size == max_nesting {
+      fail statement.mistake("this is nested more than {max_nesting} deep")
+    }
+
+    open.push(statement)
+    outer.push(replace(edit current, []))
+  }
+
+  if open.last() is some(unclosed) { fail unclosed.mistake("this \{ is never closed") }
+  current
+}
+
+// Splits a line at its spaces, and drops its comment. A colon or a brace is a word by itself.
+pub fn split_words(line: Int, source: Str) -> List<Text> {
+  (code, _) = source.cut('#')
+  if code.chars.any(it => it != '\t' and it.is_unsafe_to_print()) {
+    fail Mistake { line, message: "there's a control character in this line" }
+  }
+
+  spaced = code.replace(":", " : ").replace("\{", " \{ ").replace("}", " } ")
+  spaced.words().map(word => copy word)
+}
+
+// Splits a word such as "valid*3" into "valid" and 3. With no star, the count is 1.
+pub fn split_times(line: Int, word: Str) -> (Text, Count) {
+  (item, some(times)) = word.cut('*') else return (word, 1)
+  count = to_count(times)
+    else fail Mistake { line, message: "in `{word}`, * needs a whole number of 1 or more" }
+  (item, count)
+}
+
+fn to_count(word: Str) -> Count? { Count.of(try word.parse_digits(10)) }
+
+pub fn Statement.mistake(self, message: Str) -> Mistake { Mistake { line: @line, message } }
+
+// The mistake of a statement that isn't in the given form.
+pub fn Statement.expected(self, form: Str) -> Mistake { @mistake("write this as in `{form}`") }
+
+pub fn Statement.count(self, word: Str) -> Count {
+  to_count(word) else fail @mistake("expected a whole number of 1 or more, but found `{word}`")
+}
+
+pub fn Statement.level(self, word: Str) -> Level {
+  level.read(word)
+    else fail @mistake("expected a number of up to 12 digits and 6 decimals, but found `{word}`")
+}
+
+// The only argument of a statement that has the given form.
+pub fn Statement.argument(self, form: Str) -> Text {
+  [word] = @arguments else fail @expected(form)
+  word
+}

@@ -1,0 +1,32 @@
+test "statements nest, and comments and blank lines are dropped" {
+  [factor, block] =
+    read("\u{FEFF}factor side: l r # why\r\n\nblock a\{\n\tshow 1\n}\n") else panic("two")
+  expect factor
+    == Statement { line: 1, keyword: "factor", arguments: ["side", ":", "l", "r"], body: none }
+  expect block.line == 3 and block.arguments == ["a"]
+  expect block.body == [Statement { line: 4, keyword: "show", arguments: ["1"], body: none }]
+}
+
+test "a brace out of place is reported at its line" {
+  expect read("a\n}") fails Mistake { line: 2, .. }
+  expect read("a \{\nb \{\n}") fails Mistake { line: 1, .. }
+  expect read("a\n\{\n}") fails Mistake { line: 2, .. }
+  expect read("a \{ b }") fails Mistake { line: 1, .. }
+}
+
+test "text that could take over a terminal is refused" {
+  expect read("a\nb \u{1B}[2J") fails Mistake { line: 2, .. }
+}
+
+test "nesting is bounded" {
+  expect read("a \{\n".repeat(1000) + "}\n".repeat(1000)).size == 1
+  expect read("a \{\n".repeat(1001) + "}\n".repeat(1001)) fails Mistake { line: 1001, .. }
+}
+
+test "a star gives a count" {
+  expect split_times(1, "valid*3") == ("valid", 3) and split_times(1, "valid") == ("valid", 1)
+  expect split_times(
+    1,
+    each("a*", "a*0", "a*-1", "a*2*2", "a*99999999999999999999"),
+  ) fails Mistake { .. }
+}
