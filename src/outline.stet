@@ -92,3 +92,55 @@ pub fn Statement.argument(self, form: Str) -> Text {
   [word] = @arguments else fail @expected(form)
   word
 }
+
+// The one argument of a statement that opens a body, as in `block practice {`.
+pub fn Statement.title(self) -> Text {
+  form = "{@keyword} NAME \{"
+  if @body is none { fail @expected(form) }
+  @name(@argument(form))
+}
+
+// Names are printed beside these marks, so they can't have any themselves.
+const punctuation = ascii_set("=*:,[]")
+
+pub fn Statement.name(self, word: Str) -> Text {
+  if word.is_empty() or word.find_in(punctuation) is not none {
+    fail @mistake("`{word}` can't be a name, which has to be a word with none of = * : , [ ]")
+  }
+
+  word
+}
+
+// The statements between a pair of braces, looked up by their keywords.
+pub type Body { owner: Statement }
+
+// Fails unless every statement inside has a known keyword, and only those in `nesting` have bodies.
+pub fn Statement.inside(self, plain: [Str], nesting: [Str] = []) -> Body {
+  for statement in @body else [] {
+    if plain.has(statement.keyword) {
+      if statement.body is not none { fail statement.mistake("`{statement.keyword}` takes no \{") }
+    } else if not nesting.has(statement.keyword) {
+      known = (plain + nesting).join(", ")
+      fail statement.mistake("`{statement.keyword}` means nothing here: expected one of {known}")
+    }
+  }
+
+  Body { owner: self }
+}
+
+pub fn Body.all(self, keyword: Str) -> List<Statement> {
+  (@owner.body else []).filter(statement => statement.keyword == keyword)
+}
+
+pub fn Body.optional(self, keyword: Str) -> Statement? {
+  found = @all(keyword)
+  if found is [first, second, ..] {
+    fail second.mistake("`{keyword}` was already given, on line {first.line}")
+  }
+
+  found.first()
+}
+
+pub fn Body.required(self, keyword: Str) -> Statement {
+  @optional(keyword) else fail @owner.mistake("this {@owner.keyword} needs a `{keyword}` line")
+}

@@ -1,0 +1,52 @@
+// In these tests a semicolon stands for a line break.
+fn parsed(lines: Str) -> Design { parse(lines.replace(";", "\n")) }
+
+fn mistake(lines: Str) -> Text {
+  _ = parsed(lines) catch e { return "{e.line}: {e.message}" }
+  "none"
+}
+
+// The mistake in a block with these lines, which start at line 3.
+fn block_mistake(lines: Str) -> Text { mistake("factor side: l r; block b \{; {lines}; }") }
+
+test "a block crosses its factors with what it shows" {
+  block = parsed(
+    "block b \{; cross cue; show 0.50*2 0; copies 2; repeat 3; }; factor cue: on*3 off"
+  ).blocks[0]
+  expect block.conditions.map(it => "{conditions.describe(it.values)} x{it.count}") == [
+    "cue=on stimulus=0.5 x12",
+    "cue=on stimulus=0 x6",
+    "cue=off stimulus=0.5 x4",
+    "cue=off stimulus=0 x2",
+  ]
+  expect block.passes == 3 and block.order == :shuffled and block.stimuli.get("0.5") == 0.5
+}
+
+test "mistakes in factors" {
+  expect mistake("factor side l r") == "1: write this as in `factor side: left right`"
+  expect mistake("factor side:") == "1: write this as in `factor side: left right`"
+  expect mistake("factor side: l l*2") == "1: `l` is listed twice"
+  expect mistake("factor side: l, r").starts_with("1: `l,` can't be a name")
+  expect mistake("factor a: b; factor a: c") == "2: there's already a factor named `a`"
+  expect mistake("factor stimulus: a") == "1: the name `stimulus` is kept for what a block shows"
+  expect mistake("factor a: b \{; }") == "1: `factor` takes no \{"
+}
+
+test "mistakes in blocks" {
+  expect mistake("") == "1: a design needs at least one block"
+  expect mistake("block b") == "1: write this as in `block NAME \{`"
+  expect mistake("block b \{; show 1; }; block b \{; }") == "4: there's already a block named `b`"
+  expect block_mistake("cross side") == "2: this block needs a `show` line"
+  expect block_mistake("show 1; show 2") == "4: `show` was already given, on line 3"
+  expect block_mistake("show 1 1.0") == "3: `1` is listed twice"
+  expect block_mistake("show 1; cross size") == "4: there's no factor named `size`"
+  expect block_mistake("show 1; cross side side") == "4: `side` is listed twice"
+  expect block_mistake("show 1; copies 0")
+    == "4: expected a whole number of 1 or more, but found `0`"
+  expect block_mistake("show 1; order any")
+    == "4: write this as in `order fixed` or `order shuffled`"
+  expect block_mistake("shew 1")
+    .starts_with("3: `shew` means nothing here: expected one of cross, show")
+  expect block_mistake("show 1*9999999999; copies 9999999999")
+    == "2: this block has too many trials to count"
+}

@@ -1,0 +1,56 @@
+// Reads `block NAME { … }`.
+part of language
+
+fn Declared.block(edit self, statement: Statement) -> Block {
+  name = statement.title()
+  if @block_names.has(name) {
+    fail statement.mistake("there's already a block named `{name}`")
+  }
+
+  @block_names.add(name)
+  body = statement.inside(["cross", "show", "copies", "order", "repeat"])
+
+  var factors = List<Factor>()
+  if body.optional("cross") is some(cross) { factors = @listed_factors(cross) }
+  (shown, stimuli) = read_show(body.required("show"))
+  factors.push(shown)
+
+  crossed = conditions.cross(
+    factors,
+    count_or_one(body.optional("copies")),
+  ) catch conditions.TooMany(_) {
+    fail statement.mistake("this block has too many trials to count")
+  }
+
+  Block {
+    name,
+    factors,
+    conditions: crossed,
+    order: read_order(body.optional("order"), :shuffled),
+    passes: count_or_one(body.optional("repeat")),
+    stimuli,
+  }
+}
+
+// Returns the stimulus factor, and what each of its values stands for.
+fn read_show(statement: Statement) -> (Factor, Map<Text, Level>) {
+  if statement.arguments.is_empty() { fail statement.expected("show 0.2 0.4") }
+
+  var options = List<Option>(), stimuli = Map<Text, Level>()
+  for weighted in statement.arguments {
+    (word, weight) = outline.split_times(statement.line, weighted)
+    stimulus = statement.level(word)
+    value = level.text(stimulus)
+    options.push(Option { value, weight })
+    stimuli[value] = stimulus
+  }
+
+  refuse_repeats(statement, options.map(option => option.value))
+  (Factor { name: stimulus_factor, options }, stimuli)
+}
+
+fn read_order(line: Statement?, usual: Order) -> Order {
+  statement = line else return usual
+  form = "{statement.keyword} fixed` or `{statement.keyword} shuffled"
+  Order.from_name(statement.argument(form)) else fail statement.expected(form)
+}
