@@ -1,0 +1,61 @@
+// These tests run the real main on a simulated machine.
+import server/scenarios { CommandResult, run_command, write_file }
+
+// Runs the command on a design, in which a semicolon stands for a line break.
+fn rehearsal(design: Str, arguments: Str, input: Str = "") -> CommandResult {
+  var outcome = CommandResult {}
+  scenarios.run(main, autostart: false, () => {
+    write_file("design", design.replace(";", "\n"))
+    outcome = run_command("design {arguments}", input: input)
+  })
+
+  outcome
+}
+
+fn scripted(design: Str, responses: Str) -> CommandResult {
+  rehearsal(design, "--responses -", responses)
+}
+
+const sides: Str =
+  "factor side: left right; block practice \{; cross side; show 0.8; order fixed; repeat 2; }"
+
+test "every trial is printed, and a spoiled one comes round again" with scenarios {
+  expect scripted(sides, "s c w c c") == CommandResult {
+    stdout: """
+      Rehearsal with scripted responses, seed 1
+
+      practice
+        trial  pass  side   stimulus  level   response
+            1     1  left   0.8       0.8     spoiled, back in the queue
+            2     1  right  0.8       0.8     correct
+            3     1  left   0.8       0.8     wrong
+            4     2  left   0.8       0.8     correct
+            5     2  right  0.8       0.8     correct
+      practice is complete after 2 passes
+
+      """,
+  }
+}
+
+// What's printed below the first line, which names the seed.
+fn transcript(outcome: CommandResult) -> Text { outcome.stdout.lines()[1..].join("\n") }
+
+test "the seed decides the order" with scenarios {
+  design = "block b \{; show 1 2 3 4 5 6; }"
+  seed = each(7, 8)
+  first = transcript(rehearsal(design, "--responses - --seed 7", "c*6"))
+  expect (transcript(rehearsal(design, "--responses - --seed {seed}", "c*6")) == first)
+    == (seed == 7)
+}
+
+test "bad input is refused before any trial" with scenarios {
+  expect scripted("block b \{; }", "c")
+    == CommandResult { exit_code: 2, stderr: "trials: design:1: this block needs a `show` line\n" }
+  expect scripted(sides, "c\nc*0") == CommandResult {
+    exit_code: 2,
+    stderr: "trials: -:2: in `c*0`, * needs a whole number of 1 or more\n",
+  }
+
+  expect rehearsal(sides, "--responses gone")
+    == CommandResult { exit_code: 2, stderr: "trials: gone: no such file or folder\n" }
+}
