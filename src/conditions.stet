@@ -43,3 +43,8 @@ pub fn cross(factors: [Factor], copies: Count) -> List<Condition> {
 pub fn describe(values: Values) -> Text {
   values.map((factor, value) => "{factor}={value}").join(" ")
 }
+
+// Whether `values` has every one of the wanted values.
+pub fn matches(values: Values, wanted: Values) -> Bool {
+  wanted.all((factor, value) => values.get(factor) == value)
+}

@@ -1,11 +1,23 @@
 // An experiment as the researcher declared it, with every name checked.
-import ./conditions { Condition, Count, Factor }
+import ./conditions { Condition, Count, Factor, Values }
 import ./level { Level }
+import ./staircase { Procedure }
 
 // What a block shows is crossed with its other factors, as a factor of this name.
 pub const stimulus_factor: Str = "stimulus"
 
 pub type Order = fixed | shuffled
+
+// A staircase that's declared `per` some factors runs a separate track for each combination of
+// their values. A track lasts the whole session, whichever blocks show it.
+pub data Track { staircase: Text, values: Values, procedure: Procedure }
+
+pub fn Track.name(self) -> Text {
+  if @values.is_empty() { @staircase } else { "{@staircase}[{conditions.describe(@values)}]" }
+}
+
+// A staircase is given by the positions of its tracks in the design.
+pub type Stimulus = constant(Level) | staircase(List<Size>)
 
 pub data Block {
   name: Text,
@@ -13,7 +25,7 @@ pub data Block {
   conditions: List<Condition>,
   order: Order,
   passes: Count,
-  stimuli: Map<Text, Level>,  // What each value of the stimulus factor stands for.
+  stimuli: Map<Text, Stimulus>,  // What each value of the stimulus factor stands for.
 }
 
-pub data Design { blocks: List<Block> }
+pub data Design { tracks: List<Track>, blocks: List<Block> }

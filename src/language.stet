@@ -1,26 +1,35 @@
 // Reads a design file. README.md describes the language.
 import ./conditions { Count, Factor, Option }
-import ./design { Block, Design, Order, stimulus_factor }
-import ./level { Level }
-import ./outline { Statement }
+import ./design { Block, Design, Order, Stimulus, Track, stimulus_factor }
+import ./level
+import ./outline { Body, Statement }
+import ./staircase { Procedure, Step }
 
-part language_blocks
+part language_blocks, language_staircases
 
 // What a design has declared so far.
-type Declared { factors: Map<Text, Factor> = Map(), block_names: Set<Text> = Set() }
+type Declared {
+  factors: Map<Text, Factor> = Map(),
+  staircases: Map<Text, DeclaredStaircase> = Map(),
+  tracks: List<Track> = [],
+  block_names: Set<Text> = Set(),
+}
+
+data DeclaredStaircase { per: List<Text>, tracks: List<Size> }
 
 pub fn parse(text: Str) -> Design {
   file = Statement { line: 1, keyword: "design", arguments: [], body: outline.read(text) }
-  body = file.inside(["factor"], ["block"])
+  body = file.inside(["factor"], ["staircase", "block"])
 
   var declared = Declared {}
   for statement in body.all("factor") { declared.add_factor(statement) }
+  for statement in body.all("staircase") { declared.add_staircase(statement) }
 
   var blocks = List<Block>()
   for statement in body.all("block") { blocks.push(declared.block(statement)) }
   if blocks.is_empty() { fail file.mistake("a design needs at least one block") }
 
-  Design { blocks }
+  Design { tracks: declared.tracks, blocks }
 }
 
 fn Declared.add_factor(edit self, statement: Statement) {

@@ -19,7 +19,9 @@ test "a block crosses its factors with what it shows" {
     "cue=off stimulus=0.5 x4",
     "cue=off stimulus=0 x2",
   ]
-  expect block.passes == 3 and block.order == :shuffled and block.stimuli.get("0.5") == 0.5
+  expect block.passes == 3
+    and block.order == :shuffled
+    and block.stimuli.get("0.5") == :constant(0.5)
 }
 
 test "mistakes in factors" {
@@ -49,4 +51,40 @@ test "mistakes in blocks" {
     .starts_with("3: `shew` means nothing here: expected one of cross, show")
   expect block_mistake("show 1*9999999999; copies 9999999999")
     == "2: this block has too many trials to count"
+}
+
+const contrast: Str =
+  "staircase contrast \{; start 0.5; range 0 1; steps 0.2 0.1; down 2; per side; }"
+
+fn staircase_mistake(from: Str, to: Str) -> Text {
+  mistake(
+    "{contrast.replace(from, to)}; factor side: l r; block b \{; cross side; show contrast; }"
+  )
+}
+
+test "a staircase has a track for each value of its factors" {
+  design = parsed("{contrast}; factor side: l r; block b \{; cross side; show contrast; }")
+  expect design.tracks.map(track => track.name()) == ["contrast[side=l]", "contrast[side=r]"]
+  expect design.tracks[1].procedure == Procedure {
+    start: 0.5,
+    lowest: 0,
+    highest: 1,
+    steps: [0.2, 0.1],
+    down: 2,
+    up: 1,
+    discard: 0,
+  }
+}
+
+test "mistakes in staircases" {
+  expect staircase_mistake("start 0.5", "start 2") == "2: the start is outside the range"
+  expect staircase_mistake("0 1", "1 0") == "3: a range goes from a lower level to a higher one"
+  expect staircase_mistake("0.1", "0") == "4: a step has to be more than 0"
+  expect staircase_mistake("0.2 0.1", "") == "4: write this as in `steps 0.1 0.05`"
+  expect staircase_mistake("down 2", "") == "1: this staircase needs a `down` line"
+  expect staircase_mistake("per side", "discard -1") == "6: write this as in `discard 2`"
+  expect staircase_mistake("contrast", "2nd") == "1: a staircase's name can't begin like a number"
+  expect staircase_mistake("contrast", "other") == "11: there's no staircase named `contrast`"
+  expect mistake("{contrast}; factor side: l r; block b \{; show contrast; }")
+    == "10: `contrast` runs per `side`, which isn't crossed here"
 }

@@ -12,7 +12,7 @@ fn Declared.block(edit self, statement: Statement) -> Block {
 
   var factors = List<Factor>()
   if body.optional("cross") is some(cross) { factors = @listed_factors(cross) }
-  (shown, stimuli) = read_show(body.required("show"))
+  (shown, stimuli) = @read_show(body.required("show"), factors)
   factors.push(shown)
 
   crossed = conditions.cross(
@@ -33,20 +33,38 @@ fn Declared.block(edit self, statement: Statement) -> Block {
 }
 
 // Returns the stimulus factor, and what each of its values stands for.
-fn read_show(statement: Statement) -> (Factor, Map<Text, Level>) {
+fn Declared.read_show(
+  self,
+  statement: Statement,
+  crossed: [Factor],
+) -> (Factor, Map<Text, Stimulus>) {
   if statement.arguments.is_empty() { fail statement.expected("show 0.2 0.4") }
 
-  var options = List<Option>(), stimuli = Map<Text, Level>()
+  var options = List<Option>(), stimuli = Map<Text, Stimulus>()
   for weighted in statement.arguments {
     (word, weight) = outline.split_times(statement.line, weighted)
-    stimulus = statement.level(word)
-    value = level.text(stimulus)
+    stimulus = @stimulus(statement, word, crossed)
+    value = if stimulus is :constant(constant) { level.text(constant) } else { word }
     options.push(Option { value, weight })
     stimuli[value] = stimulus
   }
 
   refuse_repeats(statement, options.map(option => option.value))
   (Factor { name: stimulus_factor, options }, stimuli)
+}
+
+fn Declared.stimulus(self, statement: Statement, word: Str, crossed: [Factor]) -> Stimulus {
+  if looks_like_number(word) { return :constant(statement.level(word)) }
+
+  staircase =
+    @staircases.get(word) else fail statement.mistake("there's no staircase named `{word}`")
+  for name in staircase.per {
+    if not crossed.any(factor => factor.name == name) {
+      fail statement.mistake("`{word}` runs per `{name}`, which isn't crossed here")
+    }
+  }
+
+  :staircase(staircase.tracks)
 }
 
 fn read_order(line: Statement?, usual: Order) -> Order {

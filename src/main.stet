@@ -8,6 +8,7 @@ import ./printer { Printer }
 import ./response { Subject }
 import ./script
 import ./session { Transcript }
+import ./summary
 
 // Rehearses an experiment, and prints how the session unfolds.
 data Options {
@@ -39,6 +40,7 @@ fn rehearse(options: Options) -> Bool {
   var printer = Printer()
   with Subject = edit responses, Transcript = edit printer {
     finished = session.run(design, random.new(options.seed))
+    for line in summary.thresholds(design, finished).lines() { Console.print(line) }
     finished.is_complete
   }
 }

@@ -26,7 +26,7 @@ test "every trial is printed, and a spoiled one comes round again" with scenario
 
       practice
         trial  pass  side   stimulus  level   response
-            1     1  left   0.8       0.8     spoiled, back in the queue
+            1     1  left   0.8       0.8     spoiled   back in the queue
             2     1  right  0.8       0.8     correct
             3     1  left   0.8       0.8     wrong
             4     2  left   0.8       0.8     correct
@@ -58,4 +58,34 @@ test "bad input is refused before any trial" with scenarios {
 
   expect rehearsal(sides, "--responses gone")
     == CommandResult { exit_code: 2, stderr: "trials: gone: no such file or folder\n" }
+}
+
+const interleaved: Str = """
+  factor size: small large
+  staircase contrast \{; per size; start 0.5; range 0 0.6; steps 0.2 0.1; down 1; }
+  block main \{; cross size; show contrast; order fixed; repeat 3; }
+  """
+
+test "interleaved staircases each follow their own responses" with scenarios {
+  expect transcript(scripted(interleaved, "c w  s w w  c c")) == """
+
+    main
+      trial  pass  size   stimulus  level   response
+          1     1  small  contrast  0.5     correct   fainter, to 0.3
+          2     1  large  contrast  0.5     wrong     stronger, to 0.6, the end of its range
+          3     2  small  contrast  0.3     spoiled   back in the queue
+          4     2  large  contrast  0.6     wrong     stays at 0.6, the end of its range
+          5     2  small  contrast  0.3     wrong     stronger, to 0.4
+                   reversal 1 of contrast[size=small] at 0.3, turning stronger
+          6     3  small  contrast  0.4     correct   fainter, to 0.3
+                   reversal 2 of contrast[size=small] at 0.4, turning fainter
+          7     3  large  contrast  0.6     correct   fainter, to 0.5
+                   reversal 1 of contrast[size=large] at 0.6, turning fainter
+    main is complete after 3 passes
+
+    Thresholds
+      staircase             reversals  averaged  threshold
+      contrast[size=small]          2         2  0.35
+      contrast[size=large]          1         0  none
+    """
 }

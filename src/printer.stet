@@ -3,6 +3,7 @@ import unicode
 import ./conditions { Factor }
 import ./level
 import ./session { Event, Presentation, Transcript }
+import ./trial { Trial }
 
 data Column { factor: Text, width: Int }
 
@@ -26,24 +27,29 @@ pub Printer is Transcript {
   }
 }
 
-fn Printer.print_trial(self, presentation: Presentation) {
-  trial = presentation.trial
-  outcome = if trial.response == :spoiled {
-    "spoiled, back in the queue"
-  } else {
-    trial.response.name
-  }
+// A remark on a trial goes below it, and starts where its factors do.
+const remark_indent: Str = "               "
 
-  value_of = presentation.values
+fn Printer.print_trial(self, shown: Presentation) {
+  trial = shown.trial
+  at = level.text(trial.level)
   Console.print(
-    @row(
-      "{presentation.number}",
-      "{presentation.pass}",
-      factor => value_of[factor],
-      level.text(trial.level),
-      outcome,
-    )
+    @row("{shown.number}", "{shown.pass}", factor => shown.values[factor], at, outcome(trial))
   )
+  if trial.move is some(move) and move.reversal is some(number) {
+    track = shown.track else panic("only a staircase moves")
+    Console.print(
+      "{remark_indent}reversal {number} of {track} at {at}, turning {move.direction.name}"
+    )
+  }
+}
+
+fn outcome(trial: Trial) -> Text {
+  if trial.response == :spoiled { return "spoiled   back in the queue" }
+  move = trial.move else return trial.response.name
+  change = if move.to == trial.level { "stays at" } else { "{move.direction.name}, to" }
+  limit = if move.is_cut_short { ", the end of its range" } else { "" }
+  "{trial.response.name.pad_end(8)}  {change} {level.text(move.to)}{limit}"
 }
 
 fn column_for(factor: Factor) -> Column {

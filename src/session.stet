@@ -1,7 +1,7 @@
 // Runs a design from its first trial to its last, and tells the transcript what happens.
 import random
 import ./conditions { Factor, Values }
-import ./design { Block, Design, stimulus_factor }
+import ./design { Block, Design, Track, stimulus_factor }
 import ./pass { Pass }
 import ./response { Subject }
 import ./staircase { Staircase }
@@ -12,7 +12,13 @@ pub type Event =
   | presented(Presentation)
   | ended(title: Text, passes: Int)
 
-pub data Presentation { number: Int, pass: Int, values: Values, trial: Trial }
+pub data Presentation {
+  number: Int,
+  pass: Int,
+  values: Values,
+  track: Text?,  // The name of the track that set the level, unless it was constant.
+  trial: Trial,
+}
 
 pub port Transcript {
   add(event: Event)
@@ -20,7 +26,8 @@ pub port Transcript {
 
 pub type Session {
   rng: random.Rng,
-  pub readonly staircases: List<Staircase> = [],
+  tracks: List<Track>,
+  pub readonly staircases: List<Staircase>,  // One for each track.
   pub readonly trials: Int = 0,
   pub readonly is_complete: Bool = false,
 }
@@ -29,7 +36,8 @@ data OutOfResponses {}
 
 // Returns the session as it stands at its end, or where the responses ran out.
 pub fn run(design: Design, take rng: random.Rng) -> Session {
-  var session = Session { rng }
+  staircases = design.tracks.map(track => Staircase(track.procedure))
+  var session = Session { rng, tracks: design.tracks, staircases }
   for block in design.blocks {
     session.run_trials(block) catch OutOfResponses(_) { return session }
   }
@@ -40,7 +48,7 @@ pub fn run(design: Design, take rng: random.Rng) -> Session {
 
 fn Session.run_trials(edit self, block: Block) {
   Transcript.add(:began(block.name, block.factors))
-  sources = block.conditions.map(condition => source_of(block, condition.values))
+  sources = block.conditions.map(condition => @source_of(block, condition.values))
   for number in 1..=block.passes {
     var pass = Pass(block.conditions.map(condition => Size(condition.count)))
     @arrange(block, edit pass)
@@ -51,7 +59,20 @@ fn Session.run_trials(edit self, block: Block) {
 
       @trials += 1
       values = block.conditions[trial.condition].values
-      Transcript.add(:presented(Presentation { number: @trials, pass: number, values, trial }))
+      track = if sources[trial.condition] is :staircase(at) {
+        some(@tracks[at].name())
+      } else {
+        none
+      }
+
+      Transcript.add(:presented(Presentation {
+        number: @trials,
+        pass: number,
+        values,
+        track,
+        trial,
+      }))
+
       if trial.response == :spoiled { @arrange(block, edit pass) }
     }
   }
@@ -63,6 +84,13 @@ fn Session.arrange(edit self, block: Block, edit pass: Pass) {
   if block.order == :shuffled { pass.shuffle_waiting(edit @rng) }
 }
 
-fn source_of(block: Block, values: Values) -> Source {
-  :constant(block.stimuli[values[stimulus_factor]])
+fn Session.source_of(self, block: Block, values: Values) -> Source {
+  match block.stimuli[values[stimulus_factor]] {
+    :constant(level) => :constant(level)
+    :staircase(positions) => {
+      at = positions.first_where(it => conditions.matches(values, @tracks[it].values))
+        else panic("a staircase is only shown where its factors are crossed")
+      :staircase(at)
+    }
+  }
 }

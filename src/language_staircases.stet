@@ -1,0 +1,63 @@
+// Reads `staircase NAME { … }`.
+part of language
+
+// Adds a track for each combination of the factors after `per`, or just one if there are none.
+fn Declared.add_staircase(edit self, statement: Statement) {
+  name = statement.title()
+  if looks_like_number(name) {
+    fail statement.mistake("a staircase's name can't begin like a number")
+  }
+
+  if @staircases.has(name) {
+    fail statement.mistake("there's already a staircase named `{name}`")
+  }
+
+  body = statement.inside(["start", "range", "steps", "down", "up", "discard", "per"])
+  procedure = read_procedure(body)
+
+  var per = List<Factor>()
+  if body.optional("per") is some(line) { per = @listed_factors(line) }
+  combinations = conditions.cross(per, 1) catch conditions.TooMany(_) {
+    fail statement.mistake("this staircase's factors have too many combinations to count")
+  }
+
+  var tracks = List<Size>()
+  for combination in combinations {
+    tracks.push(@tracks.size)
+    @tracks.push(Track { staircase: name, values: combination.values, procedure })
+  }
+
+  @staircases[name] = DeclaredStaircase { per: per.map(factor => factor.name), tracks }
+}
+
+fn looks_like_number(word: Str) -> Bool { word.get(0) is some('0'..='9' | '-' | '+' | '.') }
+
+fn read_procedure(body: Body) -> Procedure {
+  range = body.required("range")
+  [low, high] = range.arguments else fail range.expected("range 0 1")
+  lowest = range.level(low)
+  highest = range.level(high)
+  if lowest >= highest {
+    fail range.mistake("a range goes from a lower level to a higher one")
+  }
+
+  start_line = body.required("start")
+  start = start_line.level(start_line.argument("start 0.5"))
+  if start < lowest or start > highest { fail start_line.mistake("the start is outside the range") }
+
+  steps_line = body.required("steps")
+  steps = steps_line.arguments.map(word => {
+    Step.of(steps_line.level(word)) else fail steps_line.mistake("a step has to be more than 0")
+  })
+
+  if steps.is_empty() { fail steps_line.expected("steps 0.1 0.05") }
+
+  var discard = 0
+  if body.optional("discard") is some(line) {
+    discard = line.argument("discard 2").parse_digits(10) else fail line.expected("discard 2")
+  }
+
+  down = count_or_one(body.required("down"))
+  up = count_or_one(body.optional("up"))
+  Procedure { start, lowest, highest, steps, down, up, discard }
+}
