@@ -25,7 +25,12 @@ pub data Block {
   conditions: List<Condition>,
   order: Order,
   passes: Count,
-  stimuli: Map<Text, Stimulus>,  // What each value of the stimulus factor stands for.
+  content: Content,
 }
+
+// What a block does each time one of its conditions comes up.
+pub type Content =
+  | trial(stimuli: Map<Text, Stimulus>)  // These are what the stimulus factor's values stand for.
+  | blocks(children: List<Block>, order: Order)
 
 pub data Design { tracks: List<Track>, blocks: List<Block> }

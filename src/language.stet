@@ -1,6 +1,6 @@
 // Reads a design file. README.md describes the language.
 import ./conditions { Count, Factor, Option }
-import ./design { Block, Design, Order, Stimulus, Track, stimulus_factor }
+import ./design { Block, Content, Design, Order, Stimulus, Track, stimulus_factor }
 import ./level
 import ./outline { Body, Statement }
 import ./staircase { Procedure, Step }
@@ -26,7 +26,7 @@ pub fn parse(text: Str) -> Design {
   for statement in body.all("staircase") { declared.add_staircase(statement) }
 
   var blocks = List<Block>()
-  for statement in body.all("block") { blocks.push(declared.block(statement)) }
+  for statement in body.all("block") { blocks.push(declared.block(statement, [])) }
   if blocks.is_empty() { fail file.mistake("a design needs at least one block") }
 
   Design { tracks: declared.tracks, blocks }

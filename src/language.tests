@@ -21,7 +21,8 @@ test "a block crosses its factors with what it shows" {
   ]
   expect block.passes == 3
     and block.order == :shuffled
-    and block.stimuli.get("0.5") == :constant(0.5)
+    and block.content is :trial(stimuli)
+    and stimuli.get("0.5") == :constant(0.5)
 }
 
 test "mistakes in factors" {
@@ -38,7 +39,7 @@ test "mistakes in blocks" {
   expect mistake("") == "1: a design needs at least one block"
   expect mistake("block b") == "1: write this as in `block NAME \{`"
   expect mistake("block b \{; show 1; }; block b \{; }") == "4: there's already a block named `b`"
-  expect block_mistake("cross side") == "2: this block needs a `show` line"
+  expect block_mistake("cross side") == "2: this block needs a `show` line, or blocks inside it"
   expect block_mistake("show 1; show 2") == "4: `show` was already given, on line 3"
   expect block_mistake("show 1 1.0") == "3: `1` is listed twice"
   expect block_mistake("show 1; cross size") == "4: there's no factor named `size`"
@@ -87,4 +88,12 @@ test "mistakes in staircases" {
   expect staircase_mistake("contrast", "other") == "11: there's no staircase named `contrast`"
   expect mistake("{contrast}; factor side: l r; block b \{; show contrast; }")
     == "10: `contrast` runs per `side`, which isn't crossed here"
+}
+
+test "mistakes in nesting" {
+  expect block_mistake("show 1; block c \{; show 1; }")
+    == "4: a block that shows trials can't have blocks inside it too"
+  expect block_mistake("cross side; block c \{; cross side; show 1; }")
+    == "5: `side` is already crossed by an enclosing block"
+  expect block_mistake("block b \{; show 1; }") == "3: there's already a block named `b`"
 }

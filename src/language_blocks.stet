@@ -1,19 +1,35 @@
 // Reads `block NAME { … }`.
 part of language
 
-fn Declared.block(edit self, statement: Statement) -> Block {
+// `outer` has the factors that the enclosing blocks cross.
+fn Declared.block(edit self, statement: Statement, outer: [Factor]) -> Block {
   name = statement.title()
   if @block_names.has(name) {
     fail statement.mistake("there's already a block named `{name}`")
   }
 
   @block_names.add(name)
-  body = statement.inside(["cross", "show", "copies", "order", "repeat"])
+  body = statement.inside(["cross", "show", "copies", "order", "repeat", "blocks"], ["block"])
 
-  var factors = List<Factor>()
-  if body.optional("cross") is some(cross) { factors = @listed_factors(cross) }
-  (shown, stimuli) = @read_show(body.required("show"), factors)
-  factors.push(shown)
+  var factors = @read_cross(body.optional("cross"), outer)
+  content = if body.optional("show") is some(show) {
+    if (body.all("block") + body.all("blocks")).first() is some(stray) {
+      fail stray.mistake("a block that shows trials can't have blocks inside it too")
+    }
+
+    (shown, stimuli) = @read_show(show, outer + factors)
+    factors.push(shown)
+    Content.trial(stimuli)
+  } else {
+    enclosing = outer + factors
+    var children = List<Block>()
+    for child in body.all("block") { children.push(@block(child, enclosing)) }
+    if children.is_empty() {
+      fail statement.mistake("this block needs a `show` line, or blocks inside it")
+    }
+
+    Content.blocks(children, read_order(body.optional("blocks"), :fixed))
+  }
 
   crossed = conditions.cross(
     factors,
@@ -28,8 +44,18 @@ fn Declared.block(edit self, statement: Statement) -> Block {
     conditions: crossed,
     order: read_order(body.optional("order"), :shuffled),
     passes: count_or_one(body.optional("repeat")),
-    stimuli,
+    content,
   }
+}
+
+fn Declared.read_cross(self, line: Statement?, outer: [Factor]) -> List<Factor> {
+  statement = line else return []
+  factors = @listed_factors(statement)
+  if factors.first_where(factor => outer.has(factor)) is some(factor) {
+    fail statement.mistake("`{factor.name}` is already crossed by an enclosing block")
+  }
+
+  factors
 }
 
 // Returns the stimulus factor, and what each of its values stands for.

@@ -49,8 +49,11 @@ test "the seed decides the order" with scenarios {
 }
 
 test "bad input is refused before any trial" with scenarios {
-  expect scripted("block b \{; }", "c")
-    == CommandResult { exit_code: 2, stderr: "trials: design:1: this block needs a `show` line\n" }
+  expect scripted("block b \{; }", "c") == CommandResult {
+    exit_code: 2,
+    stderr: "trials: design:1: this block needs a `show` line, or blocks inside it\n",
+  }
+
   expect scripted(sides, "c\nc*0") == CommandResult {
     exit_code: 2,
     stderr: "trials: -:2: in `c*0`, * needs a whole number of 1 or more\n",
@@ -88,4 +91,40 @@ test "interleaved staircases each follow their own responses" with scenarios {
       contrast[size=small]          2         2  0.35
       contrast[size=large]          1         0  none
     """
+}
+
+// The lines of the output that contain `part`, without their indentation.
+fn lines_with(outcome: CommandResult, part: Str) -> List<Text> {
+  outcome.stdout.lines().filter(line => line.contains(part)).map(line => copy line.trim())
+}
+
+const nested: Str = """
+  factor eye: left right
+  staircase contrast \{; per eye; start 5; range 0 9; steps 1; down 1; }
+  block eyes \{; cross eye; order fixed; repeat 2
+    block warm_up \{; show 9; }
+    block test \{; show contrast; }
+  }
+  """
+
+test "inner blocks run for each outer condition, and tracks carry on between them" with scenarios {
+  outcome = scripted(nested, "c c  c w  c c  c w")
+  expect lines_with(outcome, ">") == [
+    "eyes (pass 1, eye=left) > warm_up",
+    "eyes (pass 1, eye=left) > test",
+    "eyes (pass 1, eye=right) > warm_up",
+    "eyes (pass 1, eye=right) > test",
+    "eyes (pass 2, eye=left) > warm_up",
+    "eyes (pass 2, eye=left) > test",
+    "eyes (pass 2, eye=right) > warm_up",
+    "eyes (pass 2, eye=right) > test",
+  ]
+  expect lines_with(outcome, ", to ").map(line => copy line.last_bytes(1)) == ["4", "6", "3", "7"]
+}
+
+test "shuffled inner blocks each run once, in either order" with scenarios {
+  design =
+    "block all \{; repeat 20; blocks shuffled; block a \{; show 1; }; block b \{; show 1; }; }"
+  names = lines_with(scripted(design, "c*40"), ">").map(line => copy line.last_bytes(1))
+  expect Set.of(names.chunks(2).map(pair => pair.join(""))).keys().sorted() == ["ab", "ba"]
 }

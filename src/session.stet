@@ -1,7 +1,7 @@
 // Runs a design from its first trial to its last, and tells the transcript what happens.
 import random
-import ./conditions { Factor, Values }
-import ./design { Block, Design, Track, stimulus_factor }
+import ./conditions { Condition, Factor, Values }
+import ./design { Block, Design, Order, Stimulus, Track, stimulus_factor }
 import ./pass { Pass }
 import ./response { Subject }
 import ./staircase { Staircase }
@@ -39,26 +39,69 @@ pub fn run(design: Design, take rng: random.Rng) -> Session {
   staircases = design.tracks.map(track => Staircase(track.procedure))
   var session = Session { rng, tracks: design.tracks, staircases }
   for block in design.blocks {
-    session.run_trials(block) catch OutOfResponses(_) { return session }
+    session.run_block(block, Context {}) catch OutOfResponses(_) { return session }
   }
 
   session.is_complete = true
   session
 }
 
-fn Session.run_trials(edit self, block: Block) {
-  Transcript.add(:began(block.name, block.factors))
-  sources = block.conditions.map(condition => @source_of(block, condition.values))
+// Where a block is being run: inside which others, and with which values of their factors.
+data Context { path: Text = "", values: Values = Map() }
+
+fn Context.values_for(self, condition: Condition) -> Values {
+  var values = @values
+  for factor, value in condition.values { values[factor] = value }
+  values
+}
+
+// The context for what's inside `block`, when this condition comes up.
+fn Context.enter(self, block: Block, pass: Int, condition: Condition) -> Context {
+  var details = List<Text>()
+  if block.passes > 1 { details.push("pass {pass}") }
+  if not condition.values.is_empty() { details.push(conditions.describe(condition.values)) }
+  step = if details.is_empty() { block.name } else { "{block.name} ({details.join(", ")})" }
+  Context { path: "{@path}{step} > ", values: @values_for(condition) }
+}
+
+fn Session.run_block(edit self, block: Block, context: Context) {
+  match block.content {
+    :trial(stimuli) => @run_trials(block, stimuli, context)
+    :blocks(children, order) => @run_children(block, children, order, context)
+  }
+}
+
+fn Session.run_children(
+  edit self,
+  block: Block,
+  children: [Block],
+  order: Order,
+  context: Context,
+) {
   for number in 1..=block.passes {
-    var pass = Pass(block.conditions.map(condition => Size(condition.count)))
-    @arrange(block, edit pass)
+    var pass = @begin_pass(block)
+    while pass.next() is some(condition) {
+      inner = context.enter(block, number, block.conditions[condition])
+      var turns = List.filled_by(children.size, at => at)
+      if order == :shuffled { @rng.shuffle(edit turns) }
+      for at in turns { @run_block(children[at], inner) }
+      pass.complete_next()
+    }
+  }
+}
+
+fn Session.run_trials(edit self, block: Block, stimuli: Map<Text, Stimulus>, context: Context) {
+  Transcript.add(:began(context.path + block.name, block.factors))
+  values = block.conditions.map(condition => context.values_for(condition))
+  sources = values.map(it => @source_of(stimuli[it[stimulus_factor]], it))
+  for number in 1..=block.passes {
+    var pass = @begin_pass(block)
     while pass.next() is not none {
       trial = trial.run(edit pass, edit @staircases, sources, (condition, level) => {
-        Subject.respond(block.conditions[condition].values, level) else fail OutOfResponses {}
+        Subject.respond(values[condition], level) else fail OutOfResponses {}
       })
 
       @trials += 1
-      values = block.conditions[trial.condition].values
       track = if sources[trial.condition] is :staircase(at) {
         some(@tracks[at].name())
       } else {
@@ -68,7 +111,7 @@ fn Session.run_trials(edit self, block: Block) {
       Transcript.add(:presented(Presentation {
         number: @trials,
         pass: number,
-        values,
+        values: values[trial.condition],
         track,
         trial,
       }))
@@ -80,12 +123,18 @@ fn Session.run_trials(edit self, block: Block) {
   Transcript.add(:ended(block.name, block.passes))
 }
 
+fn Session.begin_pass(edit self, block: Block) -> Pass {
+  var pass = Pass(block.conditions.map(condition => Size(condition.count)))
+  @arrange(block, edit pass)
+  pass
+}
+
 fn Session.arrange(edit self, block: Block, edit pass: Pass) {
   if block.order == :shuffled { pass.shuffle_waiting(edit @rng) }
 }
 
-fn Session.source_of(self, block: Block, values: Values) -> Source {
-  match block.stimuli[values[stimulus_factor]] {
+fn Session.source_of(self, stimulus: Stimulus, values: Values) -> Source {
+  match stimulus {
     :constant(level) => :constant(level)
     :staircase(positions) => {
       at = positions.first_where(it => conditions.matches(values, @tracks[it].values))
