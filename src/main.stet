@@ -38,11 +38,16 @@ fn rehearse(options: Options) -> Bool {
 
   Console.print("Rehearsal with scripted responses, seed {options.seed}")
   var printer = Printer()
-  with Subject = edit responses, Transcript = edit printer {
-    finished = session.run(design, random.new(options.seed))
-    for line in summary.thresholds(design, finished).lines() { Console.print(line) }
-    finished.is_complete
+  finished = with Subject = edit responses, Transcript = edit printer {
+    session.run(design, random.new(options.seed))
   }
+
+  Console.print(summary.text(design, finished))
+  if responses.unused() > 0 {
+    Console.print("Scripted responses left unused: {responses.unused()}.")
+  }
+
+  summary.problems(finished).is_empty()
 }
 
 // Reads and parses a file, or standard input if there's no path.

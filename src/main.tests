@@ -33,6 +33,13 @@ test "every trial is printed, and a spoiled one comes round again" with scenario
             5     2  right  0.8       0.8     correct
       practice is complete after 2 passes
 
+      Balance of practice, after 2 complete passes
+        condition                per pass  done  correct  spoiled
+        side=left stimulus=0.8          1     2      50%        1
+        side=right stimulus=0.8         1     2     100%        0
+
+      The session went as designed, in 5 trials.
+
       """,
   }
 }
@@ -86,10 +93,18 @@ test "interleaved staircases each follow their own responses" with scenarios {
                    reversal 1 of contrast[size=large] at 0.6, turning fainter
     main is complete after 3 passes
 
+    Balance of main, after 3 complete passes
+      condition                     per pass  done  correct  spoiled
+      size=small stimulus=contrast         1     3      67%        1
+      size=large stimulus=contrast         1     3      33%        0
+
     Thresholds
       staircase             reversals  averaged  threshold
       contrast[size=small]          2         2  0.35
-      contrast[size=large]          1         0  none
+      contrast[size=large]          1         0  too few reversals
+      Take care: contrast[size=large] ran into the end of its range 2 times.
+
+    The session went as designed, in 7 trials.
     """
 }
 
@@ -127,4 +142,24 @@ test "shuffled inner blocks each run once, in either order" with scenarios {
     "block all \{; repeat 20; blocks shuffled; block a \{; show 1; }; block b \{; show 1; }; }"
   names = lines_with(scripted(design, "c*40"), ">").map(line => copy line.last_bytes(1))
   expect Set.of(names.chunks(2).map(pair => pair.join(""))).keys().sorted() == ["ab", "ba"]
+}
+
+test "a script that runs out stops the session, and no unfinished pass counts as complete"
+    with scenarios {
+  outcome = scripted(nested, "c c c")
+  expect outcome.exit_code == 1
+  expect lines_with(outcome, "Balance") == [
+    "Balance of eyes, after 0 complete passes",
+    "Balance of warm_up, after 2 complete passes",
+    "Balance of test, after 1 complete pass",
+  ]
+  expect outcome.stdout.contains("  eye=left          1     1\n  eye=right         1     0\n")
+  expect outcome.stdout.ends_with(
+    "The session didn't go as designed, in 3 trials:\n  the responses ran out before its end\n"
+  )
+}
+
+test "responses that are left over are mentioned" with scenarios {
+  outcome = scripted(sides, "c*7")
+  expect outcome.exit_code == 0 and outcome.stdout.ends_with("Scripted responses left unused: 3.\n")
 }

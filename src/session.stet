@@ -24,10 +24,17 @@ pub port Transcript {
   add(event: Event)
 }
 
+// What came of one condition of a block, over the whole session.
+pub data Outcomes { done: Int = 0, correct: Int = 0, spoiled: Int = 0 }
+
+pub data Tally { complete_passes: Int = 0, by_condition: List<Outcomes> }
+
 pub type Session {
   rng: random.Rng,
   tracks: List<Track>,
   pub readonly staircases: List<Staircase>,  // One for each track.
+  pub readonly steps_cut_short: List<Int>,  // How often each track ran into the end of its range.
+  pub readonly tallies: Map<Text, Tally> = Map(),  // For each block that was begun, by its name.
   pub readonly trials: Int = 0,
   pub readonly is_complete: Bool = false,
 }
@@ -37,7 +44,13 @@ data OutOfResponses {}
 // Returns the session as it stands at its end, or where the responses ran out.
 pub fn run(design: Design, take rng: random.Rng) -> Session {
   staircases = design.tracks.map(track => Staircase(track.procedure))
-  var session = Session { rng, tracks: design.tracks, staircases }
+  var session = Session {
+    rng,
+    tracks: design.tracks,
+    staircases,
+    steps_cut_short: List.filled(staircases.size, 0),
+  }
+
   for block in design.blocks {
     session.run_block(block, Context {}) catch OutOfResponses(_) { return session }
   }
@@ -65,6 +78,10 @@ fn Context.enter(self, block: Block, pass: Int, condition: Condition) -> Context
 }
 
 fn Session.run_block(edit self, block: Block, context: Context) {
+  if not @tallies.has(block.name) {
+    @tallies[block.name] = Tally { by_condition: List.filled(block.conditions.size, Outcomes {}) }
+  }
+
   match block.content {
     :trial(stimuli) => @run_trials(block, stimuli, context)
     :blocks(children, order) => @run_children(block, children, order, context)
@@ -86,7 +103,10 @@ fn Session.run_children(
       if order == :shuffled { @rng.shuffle(edit turns) }
       for at in turns { @run_block(children[at], inner) }
       pass.complete_next()
+      @tallies[block.name].by_condition[condition].done += 1
     }
+
+    @tallies[block.name].complete_passes += 1
   }
 }
 
@@ -101,7 +121,7 @@ fn Session.run_trials(edit self, block: Block, stimuli: Map<Text, Stimulus>, con
         Subject.respond(values[condition], level) else fail OutOfResponses {}
       })
 
-      @trials += 1
+      @count(block, sources[trial.condition], trial)
       track = if sources[trial.condition] is :staircase(at) {
         some(@tracks[at].name())
       } else {
@@ -118,9 +138,21 @@ fn Session.run_trials(edit self, block: Block, stimuli: Map<Text, Stimulus>, con
 
       if trial.response == :spoiled { @arrange(block, edit pass) }
     }
+
+    @tallies[block.name].complete_passes += 1
   }
 
   Transcript.add(:ended(block.name, block.passes))
+}
+
+fn Session.count(edit self, block: Block, source: Source, trial: Trial) {
+  @trials += 1
+  edit outcomes = @tallies[block.name].by_condition[trial.condition]
+  if trial.response == :spoiled { outcomes.spoiled += 1 } else { outcomes.done += 1 }
+  if trial.response == :correct { outcomes.correct += 1 }
+  if source is :staircase(at) and trial.move is some(move) and move.is_cut_short {
+    @steps_cut_short[at] += 1
+  }
 }
 
 fn Session.begin_pass(edit self, block: Block) -> Pass {

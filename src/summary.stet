@@ -1,27 +1,93 @@
 // What's printed once the session is over.
 import unicode
-import ./design { Design }
+import ./conditions
+import ./design { Block, Design }
 import ./level
 import ./session { Session }
 
-// A table with a row for each track, or nothing if the design has no staircases.
-pub fn thresholds(design: Design, session: Session) -> Text {
+pub fn text(design: Design, session: Session) -> Text {
+  design.blocks.map(block => balance(block, session)).join("")
+    + thresholds(design, session)
+    + verdict(session)
+}
+
+// The ways in which the session departed from its design.
+pub fn problems(session: Session) -> List<Text> {
+  var found = List<Text>()
+  if not session.is_complete { found.push("the responses ran out before its end") }
+  found
+}
+
+// A table for this block and each one inside it, of how often the conditions came up.
+fn balance(block: Block, session: Session) -> Text {
+  tally = session.tallies.get(block.name) else return ""
+  has_trials = block.content is :trial(_)
+  var rows: List<List<Text>> = [["condition", "per pass", "done"]]
+  if has_trials { rows[0] += ["correct", "spoiled"] }
+  for at, condition in block.conditions {
+    outcomes = tally.by_condition[at]
+    name = if condition.values.is_empty() { "all" } else { conditions.describe(condition.values) }
+    var row: List<Text> = [name, "{condition.count}", "{outcomes.done}"]
+    if has_trials {
+      row += [percent(outcomes.correct, outcomes.done), "{outcomes.spoiled}"]
+    }
+
+    rows.push(row)
+  }
+
+  passes = tally.complete_passes.with_noun("complete pass", "complete passes")
+  own = section("Balance of {block.name}, after {passes}", unicode.format_table(rows, [
+    :left,
+    :right,
+    :right,
+    :right,
+    :right,
+  ]))
+  match block.content {
+    :trial(_) => own
+    :blocks(children, _) => own + children.map(child => balance(child, session)).join("")
+  }
+}
+
+fn percent(part: Int, whole: Int) -> Text {
+  if whole == 0 { "-" } else { "{(part * 100 + whole / 2) / whole}%" }
+}
+
+fn thresholds(design: Design, session: Session) -> Text {
   if design.tracks.is_empty() { return "" }
 
-  var rows: List<List<Text>> = [["staircase", "reversals", "averaged", "threshold"]]
+  var rows: List<List<Text>> = [["staircase", "reversals", "averaged", "threshold"]], cautions = ""
   for at, staircase in session.staircases {
-    estimate = if staircase.threshold() is some(threshold) { level.text(threshold) } else { "none" }
+    name = design.tracks[at].name()
+    estimate = if staircase.threshold() is some(threshold) {
+      level.text(threshold)
+    } else {
+      "too few reversals"
+    }
+
     rows.push([
-      design.tracks[at].name(),
+      name,
       "{staircase.reversals.size}",
       "{staircase.counted_reversals().size}",
       estimate,
     ])
+    if session.steps_cut_short[at] > 0 {
+      times = session.steps_cut_short[at].with_noun("time", "times")
+      cautions.add("Take care: {name} ran into the end of its range {times}.\n")
+    }
   }
 
-  section("Thresholds", unicode.format_table(rows, [:left, :right, :right, :left]).lines())
+  section("Thresholds", unicode.format_table(rows, [:left, :right, :right, :left]) + cautions)
 }
 
-fn section(title: Str, lines: [Str]) -> Text {
-  "\n{title}\n" + lines.map(line => "  {line.trim_end()}\n").join("")
+fn verdict(session: Session) -> Text {
+  trials = session.trials.with_noun("trial", "trials")
+  found = problems(session)
+  if found.is_empty() { return "\nThe session went as designed, in {trials}." }
+  "\nThe session didn't go as designed, in {trials}:"
+    + found.map(problem => "\n  {problem}").join("")
+}
+
+fn section(title: Str, body: Str) -> Text {
+  "\n{title}\n" + body.lines().map(line => "  {line.trim_end()}\n").join("")
 }
