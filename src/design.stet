@@ -1,6 +1,7 @@
 // An experiment as the researcher declared it, with every name checked.
 import ./conditions { Condition, Count, Factor, Values }
 import ./level { Level }
+import ./restriction { Restriction }
 import ./staircase { Procedure }
 
 // What a block shows is crossed with its other factors, as a factor of this name.
@@ -24,6 +25,7 @@ pub data Block {
   factors: List<Factor>,
   conditions: List<Condition>,
   order: Order,
+  restrictions: List<Restriction>,
   passes: Count,
   content: Content,
 }

@@ -1,11 +1,12 @@
 // Reads a design file. README.md describes the language.
-import ./conditions { Count, Factor, Option }
+import ./conditions { Condition, Count, Factor, Option, Values }
 import ./design { Block, Content, Design, Order, Stimulus, Track, stimulus_factor }
 import ./level
 import ./outline { Body, Statement }
+import ./restriction { Restriction, Rule }
 import ./staircase { Procedure, Step }
 
-part language_blocks, language_staircases
+part language_blocks, language_restrictions, language_staircases
 
 // What a design has declared so far.
 type Declared {

@@ -97,3 +97,32 @@ test "mistakes in nesting" {
     == "5: `side` is already crossed by an enclosing block"
   expect block_mistake("block b \{; show 1; }") == "3: there's already a block named `b`"
 }
+
+// The rule in a block whose conditions are l at 1, l at 2, r at 1 and r at 2.
+fn rule(line: Str) -> Rule {
+  parsed(
+    "factor side: l r; block b \{; cross side; show 1 2; {line}; }"
+  ).blocks[0].restrictions[0].rule
+}
+
+test "a restriction picks out its conditions" {
+  expect rule("at most 3 in a row of side") == :run(3, [0, 0, 1, 1])
+  expect rule("at most 1 in a row of stimulus side") == :run(1, [0, 1, 2, 3])
+  expect rule("at most 1 in a row of stimulus=2.0") == :run(1, [none, 0, none, 0])
+  expect rule("at most 1 in a row of stimulus side=r") == :run(1, [none, none, 0, 1])
+  expect rule("never side=l stimulus=2 then side=r")
+    == :ban([false, true, false, false], [false, false, true, true])
+}
+
+test "mistakes in restrictions" {
+  expect block_mistake("show 1; at most 2") == "4: write this as in `at most 2 in a row of side`"
+  expect block_mistake("show 1; at most 2 in a row of side")
+    == "4: `side` isn't one of the factors here"
+  expect block_mistake("show 1; at most 2 in a row of stimulus=2")
+    == "4: `2` isn't a value of `stimulus`"
+  expect block_mistake("show 1; at most 2 in a row of stimulus stimulus=1")
+    == "4: `stimulus` is listed twice"
+  expect block_mistake(
+    "show 1; never {each("", "then stimulus=1", "stimulus=1 then", "stimulus then stimulus=1")}"
+  ) == "4: write this as in `never side=left then size=small`"
+}

@@ -9,7 +9,10 @@ fn Declared.block(edit self, statement: Statement, outer: [Factor]) -> Block {
   }
 
   @block_names.add(name)
-  body = statement.inside(["cross", "show", "copies", "order", "repeat", "blocks"], ["block"])
+  body = statement.inside(
+    ["cross", "show", "copies", "order", "repeat", "at", "never", "blocks"],
+    ["block"],
+  )
 
   var factors = @read_cross(body.optional("cross"), outer)
   content = if body.optional("show") is some(show) {
@@ -43,6 +46,7 @@ fn Declared.block(edit self, statement: Statement, outer: [Factor]) -> Block {
     factors,
     conditions: crossed,
     order: read_order(body.optional("order"), :shuffled),
+    restrictions: read_restrictions(body, factors, crossed),
     passes: count_or_one(body.optional("repeat")),
     content,
   }

@@ -163,3 +163,22 @@ test "responses that are left over are mentioned" with scenarios {
   outcome = scripted(sides, "c*7")
   expect outcome.exit_code == 0 and outcome.stdout.ends_with("Scripted responses left unused: 3.\n")
 }
+
+test "a breach is reported, even across passes and after a spoiled trial" with scenarios {
+  design = "block b \{; show 1 2; order fixed; repeat 2; at most 1 in a row of stimulus; }"
+  expect scripted(design, "c c c c").exit_code == 0
+
+  outcome = scripted(design, "s c c  c s c")
+  expect outcome.exit_code == 1
+  expect lines_with(outcome, "in a row") == [
+    "! trial 4 breaks `at most 1 in a row of stimulus` (line 5)",
+    "! trial 6 breaks `at most 1 in a row of stimulus` (line 5)",
+    "`at most 1 in a row of stimulus` (line 5) was broken 2 times",
+  ]
+}
+
+test "an outer block's restrictions are about its own conditions" with scenarios {
+  design = nested.replace("repeat 2", "repeat 2; never eye=right then eye=left")
+  expect lines_with(scripted(design, "c*8"), "!")
+    == ["! eyes (pass 2, eye=left) breaks `never eye=right then eye=left` (line 13)"]
+}

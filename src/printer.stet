@@ -20,6 +20,10 @@ pub Printer is Transcript {
         Console.print(@row("trial", "pass", factor => factor, "level", "response"))
       }
       :presented(presentation) => @print_trial(presentation)
+      :breached(breach) => {
+        lead = if breach.is_trial { remark_indent } else { "\n" }
+        Console.print("{lead}! {breach.culprit} breaks {breach.restriction}")
+      }
       :ended(title, passes) => {
         Console.print("{title} is complete after {passes.with_noun("pass", "passes")}")
       }

@@ -4,12 +4,14 @@ import ./conditions { Condition, Factor, Values }
 import ./design { Block, Design, Order, Stimulus, Track, stimulus_factor }
 import ./pass { Pass }
 import ./response { Subject }
+import ./restriction { History }
 import ./staircase { Staircase }
 import ./trial { Source, Trial }
 
 pub type Event =
   | began(title: Text, factors: List<Factor>)
   | presented(Presentation)
+  | breached(Breach)
   | ended(title: Text, passes: Int)
 
 pub data Presentation {
@@ -19,6 +21,9 @@ pub data Presentation {
   track: Text?,  // The name of the track that set the level, unless it was constant.
   trial: Trial,
 }
+
+// The culprit is a trial, or a condition of a block that has others inside it.
+pub data Breach { culprit: Text, is_trial: Bool, restriction: Text }
 
 pub port Transcript {
   add(event: Event)
@@ -35,6 +40,7 @@ pub type Session {
   pub readonly staircases: List<Staircase>,  // One for each track.
   pub readonly steps_cut_short: List<Int>,  // How often each track ran into the end of its range.
   pub readonly tallies: Map<Text, Tally> = Map(),  // For each block that was begun, by its name.
+  pub readonly breaches: Map<Text, Int> = Map(),  // How often each restriction was broken.
   pub readonly trials: Int = 0,
   pub readonly is_complete: Bool = false,
 }
@@ -62,6 +68,10 @@ pub fn run(design: Design, take rng: random.Rng) -> Session {
 // Where a block is being run: inside which others, and with which values of their factors.
 data Context { path: Text = "", values: Values = Map() }
 
+fn Context.path_to(self, step: Str) -> Text {
+  if @path.is_empty() { step } else { "{@path} > {step}" }
+}
+
 fn Context.values_for(self, condition: Condition) -> Values {
   var values = @values
   for factor, value in condition.values { values[factor] = value }
@@ -74,7 +84,7 @@ fn Context.enter(self, block: Block, pass: Int, condition: Condition) -> Context
   if block.passes > 1 { details.push("pass {pass}") }
   if not condition.values.is_empty() { details.push(conditions.describe(condition.values)) }
   step = if details.is_empty() { block.name } else { "{block.name} ({details.join(", ")})" }
-  Context { path: "{@path}{step} > ", values: @values_for(condition) }
+  Context { path: @path_to(step), values: @values_for(condition) }
 }
 
 fn Session.run_block(edit self, block: Block, context: Context) {
@@ -95,10 +105,13 @@ fn Session.run_children(
   order: Order,
   context: Context,
 ) {
+  var history = History()
   for number in 1..=block.passes {
     var pass = @begin_pass(block)
     while pass.next() is some(condition) {
       inner = context.enter(block, number, block.conditions[condition])
+      @note_order(block, edit history, condition, inner.path)
+
       var turns = List.filled_by(children.size, at => at)
       if order == :shuffled { @rng.shuffle(edit turns) }
       for at in turns { @run_block(children[at], inner) }
@@ -111,9 +124,10 @@ fn Session.run_children(
 }
 
 fn Session.run_trials(edit self, block: Block, stimuli: Map<Text, Stimulus>, context: Context) {
-  Transcript.add(:began(context.path + block.name, block.factors))
+  Transcript.add(:began(context.path_to(block.name), block.factors))
   values = block.conditions.map(condition => context.values_for(condition))
   sources = values.map(it => @source_of(stimuli[it[stimulus_factor]], it))
+  var history = History()
   for number in 1..=block.passes {
     var pass = @begin_pass(block)
     while pass.next() is not none {
@@ -136,6 +150,7 @@ fn Session.run_trials(edit self, block: Block, stimuli: Map<Text, Stimulus>, con
         trial,
       }))
 
+      @note_order(block, edit history, trial.condition, "trial {@trials}")
       if trial.response == :spoiled { @arrange(block, edit pass) }
     }
 
@@ -152,6 +167,21 @@ fn Session.count(edit self, block: Block, source: Source, trial: Trial) {
   if trial.response == :correct { outcomes.correct += 1 }
   if source is :staircase(at) and trial.move is some(move) and move.is_cut_short {
     @steps_cut_short[at] += 1
+  }
+}
+
+// Adds a condition to the history, and reports each restriction that it breaks.
+fn Session.note_order(
+  edit self,
+  block: Block,
+  edit history: History,
+  condition: Size,
+  culprit: Str,
+) {
+  for at in history.add(block.restrictions, condition) {
+    restriction = block.restrictions[at].describe()
+    @breaches.increment(restriction)
+    Transcript.add(:breached(Breach { culprit, is_trial: block.content is :trial(_), restriction }))
   }
 }
 

@@ -14,6 +14,10 @@ pub fn text(design: Design, session: Session) -> Text {
 // The ways in which the session departed from its design.
 pub fn problems(session: Session) -> List<Text> {
   var found = List<Text>()
+  for restriction, count in session.breaches {
+    found.push("{restriction} was broken {count.with_noun("time", "times")}")
+  }
+
   if not session.is_complete { found.push("the responses ran out before its end") }
   found
 }
