@@ -171,14 +171,34 @@ test "a breach is reported, even across passes and after a spoiled trial" with s
   outcome = scripted(design, "s c c  c s c")
   expect outcome.exit_code == 1
   expect lines_with(outcome, "in a row") == [
-    "! trial 4 breaks `at most 1 in a row of stimulus` (line 5)",
-    "! trial 6 breaks `at most 1 in a row of stimulus` (line 5)",
+    "! trial 4 breaks `at most 1 in a row of stimulus` (line 5): the order is fixed",
+    "! trial 6 breaks `at most 1 in a row of stimulus` (line 5): the order is fixed",
     "`at most 1 in a row of stimulus` (line 5) was broken 2 times",
   ]
 }
 
 test "an outer block's restrictions are about its own conditions" with scenarios {
   design = nested.replace("repeat 2", "repeat 2; never eye=right then eye=left")
-  expect lines_with(scripted(design, "c*8"), "!")
-    == ["! eyes (pass 2, eye=left) breaks `never eye=right then eye=left` (line 13)"]
+  expect lines_with(scripted(design, "c*8"), "!") == [
+    "! eyes (pass 2, eye=left) breaks `never eye=right then eye=left` (line 13): the order is fixed",
+  ]
+}
+
+test "a shuffled block meets its restrictions, and plans again after a spoiled trial"
+    with scenarios {
+  design = "block b \{; show 1 2 3; copies 10; repeat 3; at most 1 in a row of stimulus; }"
+  expect rehearsal(design, "--responses - --seed {each(1..6)}", "c s s c s c*88").exit_code == 0
+}
+
+test "a restriction that can't be met gives way to balance, as little as it can" with scenarios {
+  outcome = scripted("block b \{; show 1*5 2; at most 2 in a row of stimulus; }", "c*6")
+  expect outcome.exit_code == 1
+  expect lines_with(outcome, "no order of the rest of the pass could meet").size == 1
+  expect lines_with(outcome, "stimulus=1") == ["stimulus=1         5     5     100%        0"]
+}
+
+test "restrictions that only conflict together are reported" with scenarios {
+  design =
+    "block b \{; show 1 2; never stimulus=1 then stimulus=2; never stimulus=2 then stimulus=1; }"
+  expect lines_with(scripted(design, "c c"), "no order was found that meets").size == 1
 }

@@ -1,6 +1,5 @@
 // One pass through a balanced block: a queue that holds each condition as often as it was declared.
 // A condition is known here only by its position in the block's list of conditions.
-import random
 
 pub type Pass {
   pub readonly declared: List<Size>,  // How often each condition should come up.
@@ -68,8 +67,11 @@ pub fn Pass.put_back_next(edit self) {
   @queue.push(condition)
 }
 
-pub fn Pass.shuffle_waiting(edit self, edit rng: random.Rng) {
+pub fn Pass.reorder_waiting(edit self, order: [Size]) {
+  proved require is_permutation(order, @waiting())
   claim @declared == old @declared and @completed() == (old self).completed()
+  claim @waiting() == order
 
-  rng.shuffle(edit @queue[@done..])
+  @queue.truncate(@done)
+  @queue.extend(order)
 }

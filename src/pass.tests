@@ -1,3 +1,6 @@
+import random
+import ./planner
+
 test "copies are dealt out in rounds" { expect Pass([3, 1, 2]).waiting() == [0, 1, 2, 0, 2, 0] }
 
 test "a trial that's put back goes behind the others" {
@@ -25,7 +28,7 @@ test "whatever happens on the way, a complete pass is balanced" (
         pass.complete_next()
       }
       :put_back => pass.put_back_next()
-      :shuffle => pass.shuffle_waiting(edit rng)
+      :shuffle => pass.reorder_waiting(planner.plan([], [], pass.waiting(), edit rng).order)
     }
   }
 

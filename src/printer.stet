@@ -2,7 +2,7 @@
 import unicode
 import ./conditions { Factor }
 import ./level
-import ./session { Event, Presentation, Transcript }
+import ./session { Cause, Event, Presentation, Transcript }
 import ./trial { Trial }
 
 data Column { factor: Text, width: Int }
@@ -22,7 +22,9 @@ pub Printer is Transcript {
       :presented(presentation) => @print_trial(presentation)
       :breached(breach) => {
         lead = if breach.is_trial { remark_indent } else { "\n" }
-        Console.print("{lead}! {breach.culprit} breaks {breach.restriction}")
+        Console.print(
+          "{lead}! {breach.culprit} breaks {breach.restriction}: {explanation(breach.cause)}"
+        )
       }
       :ended(title, passes) => {
         Console.print("{title} is complete after {passes.with_noun("pass", "passes")}")
@@ -54,6 +56,12 @@ fn outcome(trial: Trial) -> Text {
   change = if move.to == trial.level { "stays at" } else { "{move.direction.name}, to" }
   limit = if move.is_cut_short { ", the end of its range" } else { "" }
   "{trial.response.name.pad_end(8)}  {change} {level.text(move.to)}{limit}"
+}
+
+table explanation(cause: Cause) -> Str {
+  :fixed_order => "the order is fixed"
+  :impossible  => "no order of the rest of the pass could meet every restriction"
+  :not_found   => "no order was found that meets the restrictions together"
 }
 
 fn column_for(factor: Factor) -> Column {

@@ -3,6 +3,7 @@ import random
 import ./conditions { Condition, Factor, Values }
 import ./design { Block, Design, Order, Stimulus, Track, stimulus_factor }
 import ./pass { Pass }
+import ./planner
 import ./response { Subject }
 import ./restriction { History }
 import ./staircase { Staircase }
@@ -23,7 +24,10 @@ pub data Presentation {
 }
 
 // The culprit is a trial, or a condition of a block that has others inside it.
-pub data Breach { culprit: Text, is_trial: Bool, restriction: Text }
+pub data Breach { culprit: Text, is_trial: Bool, restriction: Text, cause: Cause }
+
+// Why the order of a pass might break a restriction.
+pub type Cause = fixed_order | impossible | not_found
 
 pub port Transcript {
   add(event: Event)
@@ -107,10 +111,11 @@ fn Session.run_children(
 ) {
   var history = History()
   for number in 1..=block.passes {
-    var pass = @begin_pass(block)
+    var pass = new_pass(block)
+    cause = @arrange(block, history, edit pass)
     while pass.next() is some(condition) {
       inner = context.enter(block, number, block.conditions[condition])
-      @note_order(block, edit history, condition, inner.path)
+      @note_order(block, edit history, condition, inner.path, cause)
 
       var turns = List.filled_by(children.size, at => at)
       if order == :shuffled { @rng.shuffle(edit turns) }
@@ -129,7 +134,8 @@ fn Session.run_trials(edit self, block: Block, stimuli: Map<Text, Stimulus>, con
   sources = values.map(it => @source_of(stimuli[it[stimulus_factor]], it))
   var history = History()
   for number in 1..=block.passes {
-    var pass = @begin_pass(block)
+    var pass = new_pass(block)
+    var cause = @arrange(block, history, edit pass)
     while pass.next() is not none {
       trial = trial.run(edit pass, edit @staircases, sources, (condition, level) => {
         Subject.respond(values[condition], level) else fail OutOfResponses {}
@@ -150,8 +156,8 @@ fn Session.run_trials(edit self, block: Block, stimuli: Map<Text, Stimulus>, con
         trial,
       }))
 
-      @note_order(block, edit history, trial.condition, "trial {@trials}")
-      if trial.response == :spoiled { @arrange(block, edit pass) }
+      @note_order(block, edit history, trial.condition, "trial {@trials}", cause)
+      if trial.response == :spoiled { cause = @arrange(block, history, edit pass) }
     }
 
     @tallies[block.name].complete_passes += 1
@@ -177,22 +183,31 @@ fn Session.note_order(
   edit history: History,
   condition: Size,
   culprit: Str,
+  cause: Cause,
 ) {
   for at in history.add(block.restrictions, condition) {
     restriction = block.restrictions[at].describe()
     @breaches.increment(restriction)
-    Transcript.add(:breached(Breach { culprit, is_trial: block.content is :trial(_), restriction }))
+    Transcript.add(:breached(Breach {
+      culprit,
+      is_trial: block.content is :trial(_),
+      restriction,
+      cause,
+    }))
   }
 }
 
-fn Session.begin_pass(edit self, block: Block) -> Pass {
-  var pass = Pass(block.conditions.map(condition => Size(condition.count)))
-  @arrange(block, edit pass)
-  pass
+fn new_pass(block: Block) -> Pass {
+  Pass(block.conditions.map(condition => Size(condition.count)))
 }
 
-fn Session.arrange(edit self, block: Block, edit pass: Pass) {
-  if block.order == :shuffled { pass.shuffle_waiting(edit @rng) }
+// Orders what's waiting, and returns the cause of any breaches in that order.
+fn Session.arrange(edit self, block: Block, history: History, edit pass: Pass) -> Cause {
+  if block.order == :fixed { return :fixed_order }
+
+  plan = planner.plan(block.restrictions, history.seen, pass.waiting(), edit @rng)
+  pass.reorder_waiting(plan.order)
+  if plan.is_impossible { :impossible } else { :not_found }
 }
 
 fn Session.source_of(self, stimulus: Stimulus, values: Values) -> Source {

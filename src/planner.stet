@@ -1,0 +1,81 @@
+// Shuffles what's waiting into an order that breaks as few restrictions as it can.
+//
+// One restriction is always met if it can be. Meeting several at once is as hard as finding a
+// Hamiltonian path, so for those it makes a bounded number of attempts, and keeps the best.
+import random
+import ./outlook { Outlook }
+import ./restriction { Restriction }
+
+pub data Plan {
+  order: List<Size>,
+  is_impossible: Bool,  // It's known that no order meets every restriction.
+}
+
+pub fn plan(
+  restrictions: [Restriction],
+  seen: [Size],
+  waiting: [Size],
+  edit rng: random.Rng,
+) -> Plan {
+  claim is_permutation(result.order, waiting)
+
+  start = Outlook(restrictions, seen, waiting)
+  unavoidable = start.unavoidable()
+  var best = copy waiting
+  var fewest = reorder(edit best, 0, start, edit rng)
+
+  // Dead ends come late in an order, so it redoes ever longer ends of the best one.
+  var length = 4
+  for _ in 0..attempts_for(waiting.size) {
+    invariant is_permutation(best, waiting)
+
+    if fewest == unavoidable { break }
+    var order = copy best
+    breaches = reorder(edit order, max(order.size - length, 0), start, edit rng)
+    if breaches <= fewest {
+      best = order
+      fewest = breaches
+    }
+
+    length = if length < waiting.size { length * 2 } else { 4 }
+  }
+
+  Plan { order: best, is_impossible: unavoidable > 0 }
+}
+
+// A count and not a time limit, so that a seed gives the same session on every machine.
+fn attempts_for(size: Size) -> Int { (100_000 / (size + 1)).clamp(30, 1000) }
+
+// Keeps the first `kept` conditions, and draws the rest anew. Returns the breaches in the whole.
+fn reorder(edit order: List<Size>, kept: Size, start: Outlook, edit rng: random.Rng) -> Int {
+  claim is_permutation(order, old order)
+
+  var outlook = copy start, breaches = 0
+  for at in 0..order.size {
+    if at >= kept { draw(edit order, at, edit outlook, edit rng) }
+    breaches += outlook.place(order[at])
+  }
+
+  breaches
+}
+
+// Moves to `at` one of the conditions from there on: a random one of those that do the least harm.
+// Each draw is new, so a trial that was passed over is no likelier to come next than any other.
+fn draw(edit order: List<Size>, at: Size, edit outlook: Outlook, edit rng: random.Rng) {
+  claim is_permutation(order, old order)
+
+  unavoidable = outlook.unavoidable()
+  var chosen = at, fewest = Int.max_value()
+  for candidate in at..order.size {
+    order.swap(candidate, rng.between(candidate, order.size - 1))
+    breaches = outlook.forecast(order[candidate])
+    if breaches < fewest {
+      chosen = candidate
+      fewest = breaches
+    }
+
+    if fewest == unavoidable { break }
+  }
+
+  order.swap(at, chosen)
+}

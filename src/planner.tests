@@ -1,0 +1,79 @@
+import ./restriction { History, Rule }
+
+fn restricted(rules: [Rule]) -> List<Restriction> {
+  rules.map(rule => Restriction { line: 1, text: "", rule })
+}
+
+fn breaches_in(restrictions: [Restriction], seen: [Size], order: [Size]) -> Int {
+  var history = History(), breaches = 0
+  for condition in seen { _ = history.add(restrictions, condition) }
+  for condition in order { breaches += history.add(restrictions, condition).size }
+  breaches
+}
+
+// Tries every order that begins with `placed` and goes on with `left`.
+fn fewest_breaches(restrictions: [Restriction], seen: [Size], placed: [Size], left: [Size]) -> Int {
+  Set.of(left)
+      .map(condition => {
+        var rest = copy left
+        _ = rest.remove(left.find(condition) else panic("it came from there"))
+        fewest_breaches(restrictions, seen, placed + [condition], rest)
+      })
+      .min()
+    else breaches_in(restrictions, seen, placed)
+}
+
+type OneOfFour = Size where it < 4
+type SmallLimit = Size where 1 <= it <= 3
+type SmallRule = run(SmallLimit, [OneOfFour?; 4]) | ban([Bool; 4], [Bool; 4])
+
+fn SmallRule.rule(self) -> Rule {
+  match self {
+    :run(limit, groups) => :run(limit, groups.map(group => group.map(it => Size(it))))
+    :ban(is_first, is_second) => :ban(is_first[..], is_second[..])
+  }
+}
+
+test "a small plan is as good as the best of all orders" (
+  rules: List<SmallRule>,
+  before: List<OneOfFour>,
+  left: List<OneOfFour>,
+  seed: u8,
+) {
+  restrictions = restricted(rules.first_items(3).map(rule => rule.rule()))
+  seen = before.map(it => Size(it))
+  waiting = left.first_items(6).map(it => Size(it))
+  var rng = random.new(seed)
+  planned = plan(restrictions, seen, waiting, edit rng)
+  fewest = fewest_breaches(restrictions, seen, [], waiting)
+
+  expect breaches_in(restrictions, seen, planned.order) == fewest
+  if planned.is_impossible { expect fewest > 0 }
+  if restrictions.size == 1 {
+    expect Outlook(restrictions, seen, waiting).unavoidable() == fewest
+  }
+}
+
+test "the only order that meets a restriction is found in a long pass" {
+  var rng = random.new(1)
+  waiting = List.filled_by(1001, at => Size(Int(at >= 501)))
+  planned = plan(restricted([:run(1, [0, 1])]), [], waiting, edit rng)
+  expect planned.order == List.filled_by(1001, at => Size(at % 2))
+}
+
+test "several tight restrictions are met together" {
+  var rng = random.new(each(0..20))
+  restrictions = restricted([
+    :run(1, List.filled_by(9, at => some(Size(at / 3)))),
+    :run(1, List.filled_by(9, at => some(Size(at % 3)))),
+    :ban(List.filled_by(9, at => at == 0), List.filled_by(9, at => at == 4)),
+  ])
+  planned = plan(restrictions, [], List.filled_by(360, at => Size(at % 9)), edit rng)
+  expect breaches_in(restrictions, [], planned.order) == 0
+}
+
+test "with no restrictions, every order is about as likely" {
+  var rng = random.new(1), counts = Map<List<Size>, Int>()
+  for _ in 0..6000 { counts.increment(plan([], [], [0, 1, 2], edit rng).order) }
+  expect counts.size == 6 and counts.all((_, count) => 900 < count < 1100)
+}
