@@ -22,7 +22,7 @@ pub fn plan(
   start = Outlook(restrictions, seen, waiting)
   unavoidable = start.unavoidable()
   var best = copy waiting
-  var fewest = reorder(edit best, 0, start, edit rng)
+  var fewest = reorder(edit best, 0, 0, start, edit rng)
 
   // Dead ends come late in an order, so it redoes ever longer ends of the best one.
   var length = 4
@@ -31,7 +31,8 @@ pub fn plan(
 
     if fewest == unavoidable { break }
     var order = copy best
-    breaches = reorder(edit order, max(order.size - length, 0), start, edit rng)
+    blind_draws = rng.below(3)
+    breaches = reorder(edit order, max(order.size - length, 0), blind_draws, start, edit rng)
     if breaches <= fewest {
       best = order
       fewest = breaches
@@ -47,12 +48,27 @@ pub fn plan(
 fn attempts_for(size: Size) -> Int { (100_000 / (size + 1)).clamp(30, 1000) }
 
 // Keeps the first `kept` conditions, and draws the rest anew. Returns the breaches in the whole.
-fn reorder(edit order: List<Size>, kept: Size, start: Outlook, edit rng: random.Rng) -> Int {
+// About `blind_draws` of them ignore the restrictions: where those conflict, the best order may
+// take a step that looks worse at the time.
+fn reorder(
+  edit order: List<Size>,
+  kept: Size,
+  blind_draws: Int,
+  start: Outlook,
+  edit rng: random.Rng,
+) -> Int {
   claim is_permutation(order, old order)
 
   var outlook = copy start, breaches = 0
   for at in 0..order.size {
-    if at >= kept { draw(edit order, at, edit outlook, edit rng) }
+    if at >= kept {
+      if rng.below(order.size - kept) < blind_draws {
+        order.swap(at, rng.between(at, order.size - 1))
+      } else {
+        draw(edit order, at, edit outlook, edit rng)
+      }
+    }
+
     breaches += outlook.place(order[at])
   }
 

@@ -54,6 +54,14 @@ test "a small plan is as good as the best of all orders" (
   }
 }
 
+test "a breach is taken early if that saves more of them later" {
+  ban = Rule.ban([true, false], [false, true])
+  restrictions = restricted([ban, ban, :run(3, [none, 0])])
+  var rng = random.new(0)
+  expect breaches_in(restrictions, [1], plan(restrictions, [1], [1, 0, 1, 1, 1, 1], edit rng).order)
+    == 2
+}
+
 test "the only order that meets a restriction is found in a long pass" {
   var rng = random.new(1)
   waiting = List.filled_by(1001, at => Size(Int(at >= 501)))
