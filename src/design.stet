@@ -1,5 +1,6 @@
 // An experiment as the researcher declared it, with every name checked.
 import ./conditions { Condition, Count, Factor, Values }
+import ./goal { Goal }
 import ./level { Level }
 import ./restriction { Restriction }
 import ./staircase { Procedure }
@@ -26,7 +27,8 @@ pub data Block {
   conditions: List<Condition>,
   order: Order,
   restrictions: List<Restriction>,
-  passes: Count,
+  passes: Count,  // With a goal, this is the most that it may take.
+  goal: Goal?,
   content: Content,
 }
 

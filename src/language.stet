@@ -1,6 +1,7 @@
 // Reads a design file. README.md describes the language.
 import ./conditions { Condition, Count, Factor, Option, Values }
 import ./design { Block, Content, Design, Order, Stimulus, Track, stimulus_factor }
+import ./goal { Goal }
 import ./level
 import ./outline { Body, Statement }
 import ./restriction { Restriction, Rule }

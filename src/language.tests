@@ -126,3 +126,14 @@ test "mistakes in restrictions" {
     "show 1; never {each("", "then stimulus=1", "stimulus=1 then", "stimulus then stimulus=1")}"
   ) == "4: write this as in `never side=left then size=small`"
 }
+
+test "mistakes in goals" {
+  expect block_mistake("show 1; repeat until 8 reversals")
+    .starts_with("4: write this as in `repeat 3`, ")
+  expect block_mistake("show 1; repeat up to 3 until 101% correct")
+    == "4: expected a share from 0% to 100%, but found `101%`"
+  expect block_mistake("show 1; repeat up to 3 until 8 reversals")
+    == "4: this block shows no staircase, so it has no reversals"
+  expect block_mistake("repeat up to 3 until 80% correct; block c \{; show 1; }")
+    == "3: only a block that shows trials can have `until`"
+}

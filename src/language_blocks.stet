@@ -41,13 +41,15 @@ fn Declared.block(edit self, statement: Statement, outer: [Factor]) -> Block {
     fail statement.mistake("this block has too many trials to count")
   }
 
+  (passes, goal) = read_repeat(body.optional("repeat"), content)
   Block {
     name,
     factors,
     conditions: crossed,
     order: read_order(body.optional("order"), :shuffled),
     restrictions: read_restrictions(body, factors, crossed),
-    passes: count_or_one(body.optional("repeat")),
+    passes,
+    goal,
     content,
   }
 }
@@ -101,4 +103,27 @@ fn read_order(line: Statement?, usual: Order) -> Order {
   statement = line else return usual
   form = "{statement.keyword} fixed` or `{statement.keyword} shuffled"
   Order.from_name(statement.argument(form)) else fail statement.expected(form)
+}
+
+fn read_repeat(line: Statement?, content: Content) -> (Count, Goal?) {
+  statement = line else return (1, none)
+  form = "repeat 3`, `repeat up to 40 until 8 reversals` or `repeat up to 3 until 80% correct"
+  if statement.arguments is [passes] { return (statement.count(passes), none) }
+  ["up", "to", most, "until", amount, unit] = statement.arguments else fail statement.expected(form)
+  :trial(stimuli) =
+    content else fail statement.mistake("only a block that shows trials can have `until`")
+
+  goal: Goal = match unit {
+    "correct" => :correct(statement.percent(amount))
+    "reversal" | "reversals" => {
+      if not stimuli.any((_, stimulus) => stimulus is :staircase(_)) {
+        fail statement.mistake("this block shows no staircase, so it has no reversals")
+      }
+
+      :reversals(statement.count(amount))
+    }
+    else => fail statement.expected(form)
+  }
+
+  (statement.count(most), goal)
 }

@@ -6,6 +6,10 @@ pub type Millionths = Decimal(6)
 // The bounds leave room to add or subtract any two levels.
 pub type Level = Millionths where -1_000_000_000_000 < it < 1_000_000_000_000
 
+pub type Percent = Millionths where 0 <= it <= 100
+
+pub const whole: Percent = 100
+
 pub fn read(text: Str) -> Level? { Level.of(try Millionths.read(text)) }
 
 pub fn text(level: Level) -> Text { level.text().without_trailing_zeros() }

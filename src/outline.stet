@@ -1,7 +1,7 @@
 // The shape of a design file, with no regard to its meaning: a statement is a line of words, and
 // one that ends in `{` owns the statements up to a line with `}`.
 import ./conditions { Count }
-import ./level { Level }
+import ./level { Level, Percent }
 
 pub data Mistake { line: Int, message: Text }
 
@@ -73,6 +73,8 @@ pub fn split_times(line: Int, word: Str) -> (Text, Count) {
 
 fn to_count(word: Str) -> Count? { Count.of(try word.parse_digits(10)) }
 
+fn to_percent(word: Str) -> Percent? { Percent.of(try level.read(try word.strip_suffix("%"))) }
+
 pub fn Statement.mistake(self, message: Str) -> Mistake { Mistake { line: @line, message } }
 
 // The mistake of a statement that isn't in the given form.
@@ -85,6 +87,10 @@ pub fn Statement.count(self, word: Str) -> Count {
 pub fn Statement.level(self, word: Str) -> Level {
   level.read(word)
     else fail @mistake("expected a number of up to 12 digits and 6 decimals, but found `{word}`")
+}
+
+pub fn Statement.percent(self, word: Str) -> Percent {
+  to_percent(word) else fail @mistake("expected a share from 0% to 100%, but found `{word}`")
 }
 
 // The only argument of a statement that has the given form.

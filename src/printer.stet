@@ -2,7 +2,7 @@
 import unicode
 import ./conditions { Factor }
 import ./level
-import ./session { Cause, Event, Presentation, Transcript }
+import ./session { Cause, Ending, Event, Presentation, Transcript }
 import ./trial { Trial }
 
 data Column { factor: Text, width: Int }
@@ -26,9 +26,7 @@ pub Printer is Transcript {
           "{lead}! {breach.culprit} breaks {breach.restriction}: {explanation(breach.cause)}"
         )
       }
-      :ended(title, passes) => {
-        Console.print("{title} is complete after {passes.with_noun("pass", "passes")}")
-      }
+      :ended(ending) => Console.print(closing_line(ending))
     }
   }
 }
@@ -56,6 +54,16 @@ fn outcome(trial: Trial) -> Text {
   change = if move.to == trial.level { "stays at" } else { "{move.direction.name}, to" }
   limit = if move.is_cut_short { ", the end of its range" } else { "" }
   "{trial.response.name.pad_end(8)}  {change} {level.text(move.to)}{limit}"
+}
+
+fn closing_line(ending: Ending) -> Text {
+  passes = ending.passes.with_noun("pass", "passes")
+  goal = ending.goal else return "{ending.block} is complete after {passes}"
+  if ending.is_goal_met {
+    return "{ending.block} is complete after {passes}, with {goal.describe()}"
+  }
+
+  "! {ending.block} stops after {passes}, short of {goal.describe()}"
 }
 
 table explanation(cause: Cause) -> Str {

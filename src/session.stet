@@ -2,6 +2,7 @@
 import random
 import ./conditions { Condition, Factor, Values }
 import ./design { Block, Design, Order, Stimulus, Track, stimulus_factor }
+import ./goal { Goal, Progress }
 import ./pass { Pass }
 import ./planner
 import ./response { Subject }
@@ -13,7 +14,7 @@ pub type Event =
   | began(title: Text, factors: List<Factor>)
   | presented(Presentation)
   | breached(Breach)
-  | ended(title: Text, passes: Int)
+  | ended(Ending)
 
 pub data Presentation {
   number: Int,
@@ -28,6 +29,8 @@ pub data Breach { culprit: Text, is_trial: Bool, restriction: Text, cause: Cause
 
 // Why the order of a pass might break a restriction.
 pub type Cause = fixed_order | impossible | not_found
+
+pub data Ending { block: Text, passes: Int, goal: Goal?, is_goal_met: Bool }
 
 pub port Transcript {
   add(event: Event)
@@ -45,6 +48,7 @@ pub type Session {
   pub readonly steps_cut_short: List<Int>,  // How often each track ran into the end of its range.
   pub readonly tallies: Map<Text, Tally> = Map(),  // For each block that was begun, by its name.
   pub readonly breaches: Map<Text, Int> = Map(),  // How often each restriction was broken.
+  pub readonly missed_goals: List<Text> = [],
   pub readonly trials: Int = 0,
   pub readonly is_complete: Bool = false,
 }
@@ -128,42 +132,58 @@ fn Session.run_children(
   }
 }
 
+// One run of a block that shows trials. Both lists have an item for each condition.
+data Run { values: List<Values>, sources: List<Source>, history: History }
+
 fn Session.run_trials(edit self, block: Block, stimuli: Map<Text, Stimulus>, context: Context) {
-  Transcript.add(:began(context.path_to(block.name), block.factors))
+  title = context.path_to(block.name)
+  Transcript.add(:began(title, block.factors))
   values = block.conditions.map(condition => context.values_for(condition))
   sources = values.map(it => @source_of(stimuli[it[stimulus_factor]], it))
-  var history = History()
-  for number in 1..=block.passes {
-    var pass = new_pass(block)
-    var cause = @arrange(block, history, edit pass)
-    while pass.next() is not none {
-      trial = trial.run(edit pass, edit @staircases, sources, (condition, level) => {
-        Subject.respond(values[condition], level) else fail OutOfResponses {}
-      })
+  tracks =
+    Set.of(sources.filter_map(source => if source is :staircase(at) { some(at) } else { none }))
+  earlier_reversals = tracks.map(at => (at, @staircases[at].reversals.size))
 
-      @count(block, sources[trial.condition], trial)
-      track = if sources[trial.condition] is :staircase(at) {
-        some(@tracks[at].name())
-      } else {
-        none
-      }
-
-      Transcript.add(:presented(Presentation {
-        number: @trials,
-        pass: number,
-        values: values[trial.condition],
-        track,
-        trial,
-      }))
-
-      @note_order(block, edit history, trial.condition, "trial {@trials}", cause)
-      if trial.response == :spoiled { cause = @arrange(block, history, edit pass) }
-    }
-
-    @tallies[block.name].complete_passes += 1
+  var run = Run { values, sources, history: History() }, passes = 0, is_goal_met = false
+  while passes < block.passes and not is_goal_met {
+    passes += 1
+    correct = @run_pass(block, passes, edit run)
+    is_goal_met = block.goal is some(goal) and goal.is_met(Progress {
+      reversals: earlier_reversals.map(((at, earlier)) => @staircases[at].reversals.size - earlier),
+      correct,
+      answered: block.conditions.sum(condition => Int(condition.count)),
+    })
   }
 
-  Transcript.add(:ended(block.name, block.passes))
+  if block.goal is some(goal) and not is_goal_met {
+    @missed_goals.push("{title} never reached {goal.describe()}")
+  }
+
+  Transcript.add(:ended(Ending { block: block.name, passes, goal: block.goal, is_goal_met }))
+}
+
+// Returns how many answers were correct.
+fn Session.run_pass(edit self, block: Block, number: Int, edit run: Run) -> Int {
+  var pass = new_pass(block), correct = 0
+  var cause = @arrange(block, run.history, edit pass)
+  while pass.next() is not none {
+    trial = trial.run(edit pass, edit @staircases, run.sources, (condition, level) => {
+      Subject.respond(run.values[condition], level) else fail OutOfResponses {}
+    })
+
+    source = run.sources[trial.condition]
+    @count(block, source, trial)
+    track = if source is :staircase(at) { some(@tracks[at].name()) } else { none }
+    values = run.values[trial.condition]
+    Transcript.add(:presented(Presentation { number: @trials, pass: number, values, track, trial }))
+    @note_order(block, edit run.history, trial.condition, "trial {@trials}", cause)
+
+    if trial.response == :correct { correct += 1 }
+    if trial.response == :spoiled { cause = @arrange(block, run.history, edit pass) }
+  }
+
+  @tallies[block.name].complete_passes += 1
+  correct
 }
 
 fn Session.count(edit self, block: Block, source: Source, trial: Trial) {

@@ -18,6 +18,7 @@ pub fn problems(session: Session) -> List<Text> {
     found.push("{restriction} was broken {count.with_noun("time", "times")}")
   }
 
+  found.extend(session.missed_goals)
   if not session.is_complete { found.push("the responses ran out before its end") }
   found
 }
