@@ -2,6 +2,7 @@
 import ./conditions { Condition, Count, Factor, Values }
 import ./goal { Goal }
 import ./level { Level }
+import ./observer { Observer }
 import ./restriction { Restriction }
 import ./staircase { Procedure }
 
@@ -37,4 +38,4 @@ pub type Content =
   | trial(stimuli: Map<Text, Stimulus>)  // These are what the stimulus factor's values stand for.
   | blocks(children: List<Block>, order: Order)
 
-pub data Design { tracks: List<Track>, blocks: List<Block> }
+pub data Design { tracks: List<Track>, blocks: List<Block>, observers: Map<Text, Observer> }

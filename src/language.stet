@@ -2,12 +2,13 @@
 import ./conditions { Condition, Count, Factor, Option, Values }
 import ./design { Block, Content, Design, Order, Stimulus, Track, stimulus_factor }
 import ./goal { Goal }
-import ./level
+import ./level { Level, Percent }
+import ./observer { Exception, Observer, Varying }
 import ./outline { Body, Statement }
 import ./restriction { Restriction, Rule }
 import ./staircase { Procedure, Step }
 
-part language_blocks, language_restrictions, language_staircases
+part language_blocks, language_observers, language_restrictions, language_staircases
 
 // What a design has declared so far.
 type Declared {
@@ -21,7 +22,7 @@ data DeclaredStaircase { per: List<Text>, tracks: List<Size> }
 
 pub fn parse(text: Str) -> Design {
   file = Statement { line: 1, keyword: "design", arguments: [], body: outline.read(text) }
-  body = file.inside(["factor"], ["staircase", "block"])
+  body = file.inside(["factor"], ["staircase", "block", "observer"])
 
   var declared = Declared {}
   for statement in body.all("factor") { declared.add_factor(statement) }
@@ -31,7 +32,17 @@ pub fn parse(text: Str) -> Design {
   for statement in body.all("block") { blocks.push(declared.block(statement, [])) }
   if blocks.is_empty() { fail file.mistake("a design needs at least one block") }
 
-  Design { tracks: declared.tracks, blocks }
+  var observers = Map<Text, Observer>()
+  for statement in body.all("observer") {
+    name = statement.title()
+    if observers.has(name) {
+      fail statement.mistake("there's already an observer named `{name}`")
+    }
+
+    observers[name] = declared.observer(statement)
+  }
+
+  Design { tracks: declared.tracks, blocks, observers }
 }
 
 fn Declared.add_factor(edit self, statement: Statement) {

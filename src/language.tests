@@ -137,3 +137,22 @@ test "mistakes in goals" {
   expect block_mistake("repeat up to 3 until 80% correct; block c \{; show 1; }")
     == "3: only a block that shows trials can have `until`"
 }
+
+fn observer_mistake(from: Str, to: Str) -> Text {
+  observer = "observer o \{; threshold 1; threshold 2 when side=l; spread 3; guess 50%; lapse 1%; spoil 5%; }"
+  mistake("{observer.replace(from, to)}; {contrast}; factor side: l r; block b \{; show 1; }")
+}
+
+test "mistakes in observers" {
+  expect observer_mistake("side=l", "stimulus=contrast") == "none"
+  expect observer_mistake("threshold 1", "")
+    == "1: this observer needs a `threshold` line without `when`"
+  expect observer_mistake(" when side=l", "") == "3: only one `threshold` can go without `when`"
+  expect observer_mistake("side=l", "side=up") == "3: `up` isn't a value of `side`"
+  expect observer_mistake("spread 3", "spread 0") == "1: an observer's spread has to be more than 0"
+  expect observer_mistake("50%", "0.5") == "5: expected a share from 0% to 100%, but found `0.5`"
+  expect observer_mistake("50%", "99%") == "1: guess and lapse have to add up to less than 100%"
+  expect observer_mistake("5%", "100%")
+    == "1: an observer who spoils every trial would never finish"
+  expect observer_mistake("}", "}; observer o \{; }") == "9: there's already an observer named `o`"
+}

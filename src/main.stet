@@ -2,22 +2,27 @@ import cli
 import io
 import random
 import system
+import ./design { Design }
 import ./language
+import ./observer { Simulated }
 import ./outline { Mistake }
 import ./printer { Printer }
 import ./response { Subject }
-import ./script
+import ./script { Script }
 import ./session { Transcript }
 import ./summary
 
 // Rehearses an experiment, and prints how the session unfolds.
 data Options {
   design: cli.File,
-  responses: cli.FileOrDash,  // take the responses from a script, or with - from standard input
-  seed: u64 = 1,              // the same seed gives the same session
-}
+  observer: Text?,             // take the responses from this model observer in the design
+  responses: cli.FileOrDash?,  // take them from a script, or with - from standard input
+  seed: u64 = 1,               // the same seed gives the same session
+} where (observer is none) != (responses is none), "give either --observer or --responses"
 
-Options is cli.Cli { design as "DESIGN", responses as "--responses FILE" }
+Options is cli.Cli {
+  design as "DESIGN", observer as "--observer NAME", responses as "--responses FILE"
+}
 
 // The rehearsal couldn't start.
 data Refusal { message: Text }
@@ -34,19 +39,43 @@ fn main() -> u8 {
 // Returns whether the session went as designed.
 fn rehearse(options: Options) -> Bool {
   design = load(options.design.path(), options.design.text(), language.parse)
-  var responses = load(options.responses.path(), options.responses.text(), script.parse)
-
-  Console.print("Rehearsal with scripted responses, seed {options.seed}")
-  var printer = Printer()
-  finished = with Subject = edit responses, Transcript = edit printer {
-    session.run(design, random.new(options.seed))
+  if options.responses is some(file) {
+    return rehearse_script(design, load(file.path(), file.text(), script.parse), options.seed)
   }
 
-  Console.print(summary.text(design, finished))
+  name = options.observer else panic("the options have one of the two")
+  rehearse_observer(design, name, options.seed)
+}
+
+fn rehearse_script(design: Design, take responses: Script, seed: u64) -> Bool {
+  Console.print("Rehearsal with scripted responses, seed {seed}")
+  is_as_designed = with Subject = edit responses { print_session(design, seed) }
   if responses.unused() > 0 {
     Console.print("Scripted responses left unused: {responses.unused()}.")
   }
 
+  is_as_designed
+}
+
+fn rehearse_observer(design: Design, name: Str, seed: u64) -> Bool {
+  observer = design.observers.get(name) else {
+    known = if design.observers.is_empty() { "none" } else { design.observers.keys().join(", ") }
+    fail Refusal { message: "the design has no observer named `{name}` (it has {known})" }
+  }
+
+  Console.print("Rehearsal with the observer {name}, seed {seed}")
+  with Subject = Simulated { observer, rng: random.stream(seed, observer_stream) } {
+    print_session(design, seed)
+  }
+}
+
+// The observer has random numbers of its own, so a script of its responses gives the same session.
+const order_stream = 0
+const observer_stream = 1
+
+fn print_session(design: Design, seed: u64) -> Bool {
+  finished = with Transcript = Printer() { session.run(design, random.stream(seed, order_stream)) }
+  Console.print(summary.text(design, finished))
   summary.problems(finished).is_empty()
 }
 

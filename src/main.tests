@@ -236,3 +236,28 @@ test "practice repeats until a pass is good enough, and a missed goal is reporte
     "practice never reached 100% correct in a pass",
   ]
 }
+
+const detection: Str = """
+  factor size: small large
+  staircase contrast \{; per size; start 40; range 0 60; steps 4 2 1; down 2; discard 4; }
+  block main \{; cross size; show contrast; copies 2; repeat 10; at most 2 in a row of size; }
+  observer typical \{; threshold 15; threshold 30 when size=small; spread 2; guess 50%; spoil 10%; }
+  """
+
+test "a script of an observer's responses gives the same session" (seed: u64) with scenarios {
+  simulated = rehearsal(detection, "--observer typical --seed {seed}")
+  responses =
+    lines_with(simulated, "  contrast  ").map(line => copy line.words().list()[5]).join(" ")
+  expect rehearsal(detection, "--observer typical --seed {seed}") == simulated
+  expect transcript(rehearsal(detection, "--responses - --seed {seed}", responses))
+    == transcript(simulated)
+}
+
+test "it takes one source of responses, which has to exist" with scenarios {
+  outcome = rehearsal(detection, each("", "--observer typical --responses -"))
+  expect outcome.exit_code == 2 and outcome.stderr.contains("give either --observer or --responses")
+  expect rehearsal(detection, "--observer tired") == CommandResult {
+    exit_code: 2,
+    stderr: "trials: the design has no observer named `tired` (it has typical)\n",
+  }
+}
