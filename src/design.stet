@@ -19,6 +19,13 @@ pub fn Track.name(self) -> Text {
   if @values.is_empty() { @staircase } else { "{@staircase}[{conditions.describe(@values)}]" }
 }
 
+// The values that all of its trials have.
+pub fn Track.shared_values(self) -> Values {
+  var values = @values
+  values[stimulus_factor] = @staircase
+  values
+}
+
 // A staircase is given by the positions of its tracks in the design.
 pub type Stimulus = constant(Level) | staircase(List<Size>)
 

@@ -12,7 +12,7 @@ pub const whole: Percent = 100
 
 pub fn read(text: Str) -> Level? { Level.of(try Millionths.read(text)) }
 
-pub fn text(level: Level) -> Text { level.text().without_trailing_zeros() }
+pub fn text(level: Millionths) -> Text { level.text().without_trailing_zeros() }
 
 test "a level is written without needless zeros" {
   expect text(0.25) == "0.25" and text(-30) == "-30" and text(0) == "0"

@@ -4,7 +4,7 @@ import random
 import system
 import ./design { Design }
 import ./language
-import ./observer { Simulated }
+import ./observer { Observer, Simulated }
 import ./outline { Mistake }
 import ./printer { Printer }
 import ./response { Subject }
@@ -49,7 +49,7 @@ fn rehearse(options: Options) -> Bool {
 
 fn rehearse_script(design: Design, take responses: Script, seed: u64) -> Bool {
   Console.print("Rehearsal with scripted responses, seed {seed}")
-  is_as_designed = with Subject = edit responses { print_session(design, seed) }
+  is_as_designed = with Subject = edit responses { print_session(design, seed, none) }
   if responses.unused() > 0 {
     Console.print("Scripted responses left unused: {responses.unused()}.")
   }
@@ -65,7 +65,7 @@ fn rehearse_observer(design: Design, name: Str, seed: u64) -> Bool {
 
   Console.print("Rehearsal with the observer {name}, seed {seed}")
   with Subject = Simulated { observer, rng: random.stream(seed, observer_stream) } {
-    print_session(design, seed)
+    print_session(design, seed, observer)
   }
 }
 
@@ -73,9 +73,9 @@ fn rehearse_observer(design: Design, name: Str, seed: u64) -> Bool {
 const order_stream = 0
 const observer_stream = 1
 
-fn print_session(design: Design, seed: u64) -> Bool {
+fn print_session(design: Design, seed: u64, model: Observer?) -> Bool {
   finished = with Transcript = Printer() { session.run(design, random.stream(seed, order_stream)) }
-  Console.print(summary.text(design, finished))
+  Console.print(summary.text(design, finished, model))
   summary.problems(finished).is_empty()
 }
 

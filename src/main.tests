@@ -99,9 +99,9 @@ test "interleaved staircases each follow their own responses" with scenarios {
       size=large stimulus=contrast         1     3      33%        0
 
     Thresholds
-      staircase             reversals  averaged  threshold
-      contrast[size=small]          2         2  0.35
-      contrast[size=large]          1         0  too few reversals
+      staircase             aims at  reversals  averaged  threshold
+      contrast[size=small]    50.0%          2         2  0.35
+      contrast[size=large]    50.0%          1         0  too few reversals
       Take care: contrast[size=large] ran into the end of its range 2 times.
 
     The session went as designed, in 7 trials.
@@ -249,8 +249,16 @@ test "a script of an observer's responses gives the same session" (seed: u64) wi
   responses =
     lines_with(simulated, "  contrast  ").map(line => copy line.words().list()[5]).join(" ")
   expect rehearsal(detection, "--observer typical --seed {seed}") == simulated
-  expect transcript(rehearsal(detection, "--responses - --seed {seed}", responses))
-    == transcript(simulated)
+
+  // Only a model has true levels, which come at the ends of the lines of thresholds.
+  replayed = transcript(rehearsal(detection, "--responses - --seed {seed}", responses))
+    .lines()
+    .map(line => copy line)
+  expect replayed.size == transcript(simulated).lines().size
+  for at, line in transcript(simulated).lines() {
+    is_threshold = line.starts_with("  staircase ") or line.starts_with("  contrast[")
+    expect if is_threshold { line.starts_with(replayed[at] + " ") } else { line == replayed[at] }
+  }
 }
 
 test "it takes one source of responses, which has to exist" with scenarios {
@@ -259,5 +267,18 @@ test "it takes one source of responses, which has to exist" with scenarios {
   expect rehearsal(detection, "--observer tired") == CommandResult {
     exit_code: 2,
     stderr: "trials: the design has no observer named `tired` (it has typical)\n",
+  }
+}
+
+test "long staircases find the observer's true levels" with scenarios {
+  design = detection.replace("repeat 10", "repeat 300")
+  rows = lines_with(rehearsal(design, "--observer typical --seed {each(1..4)}"), "70.7%")
+  expect rows.size == 2
+  for at, row in rows {
+    [_, _, _, _, estimate, truth] = row.words().list() else panic("a row has six cells")
+    expect truth == ["29.306853", "14.306853"][at]
+    expect (
+      (estimate.to_float() else panic("a number")) - (truth.to_float() else panic("a number"))
+    ).abs() < 1.0
   }
 }

@@ -14,6 +14,27 @@ pub data Procedure {
   discard: Int,       // The estimate leaves out this many reversals at the start.
 } where lowest <= start <= highest, steps.size >= 1, down >= 1, up >= 1, discard >= 0
 
+// The chance of a correct answer at which the staircase is as likely to go down as up.
+pub fn Procedure.aim(self) -> F64 {
+  var low = 0.0, high = 1.0
+  for _ in 0..50 {
+    chance = (low + high) / 2.0
+    if streak_rate(chance, @down) < streak_rate(1.0 - chance, @up) {
+      low = chance
+    } else {
+      high = chance
+    }
+  }
+
+  (low + high) / 2.0
+}
+
+// How many streaks of this length are completed for each trial, in the long run.
+fn streak_rate(chance: F64, length: Int) -> F64 {
+  unbroken = chance.pow(F64(length))
+  unbroken * (1.0 - chance) / (1.0 - unbroken)
+}
+
 pub type Direction = fainter | stronger
 
 pub data Move {

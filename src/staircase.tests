@@ -70,3 +70,9 @@ test "a threshold lies among the reversals" (procedure: Procedure, responses: Li
     expect staircase.reversals.any(level => level >= threshold)
   }
 }
+
+test "the aims are those of Levitt's 1971 table" {
+  (down, up, aim) =
+    each((1, 1, "0.500"), (2, 1, "0.707"), (3, 1, "0.794"), (4, 1, "0.841"), (1, 2, "0.293"))
+  expect Procedure { ..two_down, down, up }.aim().to_fixed(3) == aim
+}

@@ -1,13 +1,15 @@
 // What's printed once the session is over.
 import unicode
 import ./conditions
-import ./design { Block, Design }
+import ./design { Block, Design, Track }
 import ./level
+import ./observer { Observer }
 import ./session { Session }
 
-pub fn text(design: Design, session: Session) -> Text {
+// With a model observer, each estimate is set beside the level that it should have found.
+pub fn text(design: Design, session: Session, model: Observer?) -> Text {
   design.blocks.map(block => balance(block, session)).join("")
-    + thresholds(design, session)
+    + thresholds(design, session, model)
     + verdict(session)
 }
 
@@ -58,31 +60,43 @@ fn percent(part: Int, whole: Int) -> Text {
   if whole == 0 { "-" } else { "{(part * 100 + whole / 2) / whole}%" }
 }
 
-fn thresholds(design: Design, session: Session) -> Text {
+fn thresholds(design: Design, session: Session, model: Observer?) -> Text {
   if design.tracks.is_empty() { return "" }
 
-  var rows: List<List<Text>> = [["staircase", "reversals", "averaged", "threshold"]], cautions = ""
-  for at, staircase in session.staircases {
-    name = design.tracks[at].name()
-    estimate = if staircase.threshold() is some(threshold) {
-      level.text(threshold)
-    } else {
-      "too few reversals"
-    }
+  var rows: List<List<Text>> = [["staircase", "aims at", "reversals", "averaged", "threshold"]]
+  if model is not none { rows[0].push("observer's true level") }
 
-    rows.push([
-      name,
+  var cautions = ""
+  for at, staircase in session.staircases {
+    track = design.tracks[at]
+    var row: List<Text> = [
+      track.name(),
+      "{(track.procedure.aim() * 100.0).to_fixed(1)}%",
       "{staircase.reversals.size}",
       "{staircase.counted_reversals().size}",
-      estimate,
-    ])
+      staircase.threshold().map(threshold => level.text(threshold)) else "too few reversals",
+    ]
+    if model is some(observer) { row.push(true_level(observer, track)) }
+    rows.push(row)
+
     if session.steps_cut_short[at] > 0 {
       times = session.steps_cut_short[at].with_noun("time", "times")
-      cautions.add("Take care: {name} ran into the end of its range {times}.\n")
+      cautions.add("Take care: {track.name()} ran into the end of its range {times}.\n")
     }
   }
 
-  section("Thresholds", unicode.format_table(rows, [:left, :right, :right, :left]) + cautions)
+  section(
+    "Thresholds",
+    unicode.format_table(rows, [:left, :right, :right, :right, :left, :left]) + cautions,
+  )
+}
+
+fn true_level(observer: Observer, track: Track) -> Text {
+  match observer.level_for(track.shared_values(), track.procedure.aim()) {
+    :at(found) => level.text(found)
+    :varies => "varies by condition"
+    :off_the_curve => "no level gives that aim"
+  }
 }
 
 fn verdict(session: Session) -> Text {
