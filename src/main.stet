@@ -16,7 +16,7 @@ import ./summary
 data Options {
   design: cli.File,
   observer: Text?,             // take the responses from this model observer in the design
-  responses: cli.FileOrDash?,  // take them from a script, or with - from standard input
+  responses: cli.FileOrDash?,  // take the responses from a script
   seed: u64 = 1,               // the same seed gives the same session
 } where (observer is none) != (responses is none), "give either --observer or --responses"
 

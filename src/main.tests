@@ -208,7 +208,7 @@ test "a block goes on until its slowest staircase is done, and finishes that pas
   outcome = scripted(design, "c c  c w  w c")
   expect outcome.exit_code == 0
   expect lines_with(outcome, "is complete")
-    == ["main is complete after 3 passes, with 1 reversal of every staircase"]
+    == ["main is complete after 3 passes, having reached 1 reversal of every staircase"]
   expect lines_with(outcome, "reversal 2")
     == ["reversal 2 of contrast[size=large] at 0.4, turning fainter"]
 }
@@ -227,7 +227,7 @@ test "reversals from an earlier run of a block don't count toward its goal" with
 test "practice repeats until a pass is good enough, and a missed goal is reported" with scenarios {
   design = sides.replace("repeat 2", "repeat up to 3 until 100% correct")
   expect lines_with(scripted(design, "c w  s c c"), "practice is")
-    == ["practice is complete after 2 passes, with 100% correct in a pass"]
+    == ["practice is complete after 2 passes, having reached 100% correct in a pass"]
 
   outcome = scripted(design, "c w  w c  c w")
   expect outcome.exit_code == 1

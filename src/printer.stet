@@ -60,7 +60,7 @@ fn closing_line(ending: Ending) -> Text {
   passes = ending.passes.with_noun("pass", "passes")
   goal = ending.goal else return "{ending.block} is complete after {passes}"
   if ending.is_goal_met {
-    return "{ending.block} is complete after {passes}, with {goal.describe()}"
+    return "{ending.block} is complete after {passes}, having reached {goal.describe()}"
   }
 
   "! {ending.block} stops after {passes}, short of {goal.describe()}"

@@ -1,0 +1,43 @@
+#!/bin/sh
+# Runs the built program, $PROGRAM, on the examples and on a very long session.
+set -eu
+examples=$(dirname "$0")/../examples
+
+"$PROGRAM" "$examples/contrast.trials" --observer typical > out
+grep -q '^The session went as designed' out
+
+echo 'c c s w w c c' | "$PROGRAM" "$examples/quick.trials" --responses - > out
+grep -q '^The session went as designed, in 7 trials' out
+
+cat > long.trials <<'END'
+factor size: small medium large
+factor side: left right
+staircase contrast {
+  per size
+  start 0
+  range -99 99
+  steps 1
+  down 3
+}
+block many_passes {
+  cross size side
+  show contrast
+  copies 2
+  repeat 40000
+}
+block one_big_pass {
+  cross size side
+  show contrast
+  copies 2000
+  at most 50 in a row of side
+}
+observer sleepy {
+  threshold 0
+  spread 1
+  guess 50%
+  spoil 5%
+}
+END
+"$PROGRAM" long.trials --observer sleepy > out
+answered=$(grep -cE '^ *[0-9]+ .* (correct|wrong)' out)
+[ "$answered" = 492000 ] || { echo "expected 492000 answered trials, but got $answered"; exit 1; }
