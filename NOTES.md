@@ -2,7 +2,7 @@
 
 ## Open questions about the spec
 - **When does an interleaved staircase stop?** Dropping a finished one would unbalance its block. So blocks stop and staircases don't: a block ends only between passes, and until then every staircase in it keeps moving.
-- **Does a spoiled trial count for ordering restrictions?** Here it does, since the volunteer saw it. It doesn't count for balance.
+- **Does a spoiled trial count for ordering restrictions?** Here it does, since the volunteer saw it. It doesn't count for balance. So one that's spoiled late in a pass can force a breach, which is reported like any other.
 - **Which gives way when balance and a restriction conflict?** The restriction does. The session goes on, and each trial that breaks it is reported.
 
 ## Rules that must always hold
@@ -13,3 +13,19 @@
 5. A correct answer never makes the stimulus stronger, a mistake never makes it fainter, and it never leaves the range that I gave.
 6. Every change of direction is printed, and a threshold is estimated from those alone.
 7. The same design, seed and responses give me the same session.
+
+## Other rules
+- A restriction can name only what its own block crosses or shows. It holds across that block's passes, and starts afresh each time an outer block enters it.
+- Each pass is planned given the trials before it, without looking ahead to later passes.
+- A lone restriction is met whenever the rest of the pass allows. For several that are tight together the search is bounded, and may miss an order that exists. A breach's reason says whether there was no such order, or none was found.
+- In a run that's too long, each trial past the limit is one breach.
+- With `order fixed`, copies are dealt out in rounds (ABAB), and restrictions are reported but never reorder anything.
+- A spoiled trial doesn't end a streak. When it comes round again, it has its staircase's level at that time.
+- A reversal is at the level of the trial that caused it, and its move already takes the next step size.
+- A step that the range cuts short, even to nothing, still counts as a move in that direction. The summary warns of these, which doesn't change the exit code.
+- A threshold needs at least two reversals after those discarded, and is rounded to 6 decimals, with halves away from zero.
+- `until 8 reversals` counts only those made since the block was last entered. Only a block that shows trials can have a goal.
+- A script that runs out stops the session, and the summary covers what was run. Responses that are left over are mentioned, and don't change the exit code.
+- A script of a model observer's responses, with the same seed, gives the same trials.
+- Block names are unique in a design. A name is one word with none of `= * : , [ ] { } #`, and a staircase's can't begin like a number.
+- Levels have at most 12 digits before the point, and blocks nest at most 1,000 deep. Only memory limits the size of a pass.

@@ -156,3 +156,11 @@ test "mistakes in observers" {
     == "1: an observer who spoils every trial would never finish"
   expect observer_mistake("}", "}; observer o \{; }") == "9: there's already an observer named `o`"
 }
+
+const example: Str = embed "../examples/contrast.trials"
+
+// A thorough run damages this text, which has nearly every kind of statement, in search of panics.
+test "the example is read" {
+  design = parse(example)
+  expect design.tracks.size == 4 and design.blocks.size == 2 and design.observers.has("typical")
+}
