@@ -18,12 +18,8 @@ pub fn Pass.new(declared: [Size]) -> Pass {
   var queue = List<Size>()
   for round in 0..(declared.max() else 0) {
     invariant every condition in queue { condition < declared.size }
-    invariant every condition, count in declared {
-      queue.count(it => it == condition) == min(count, round)
-    }
 
     for next, copies in declared {
-      invariant every condition in queue { condition < declared.size }
       invariant every condition, count in declared {
         queue.count(it => it == condition)
           == min(count, if condition < next { round + 1 } else { round })

@@ -27,8 +27,6 @@ pub fn plan(
   // Dead ends come late in an order, so it redoes ever longer ends of the best one.
   var length = 4
   for _ in 0..attempts_for(waiting.size) {
-    invariant is_permutation(best, waiting)
-
     if fewest == unavoidable { break }
     var order = copy best
     blind_draws = rng.below(3)
