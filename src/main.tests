@@ -137,6 +137,35 @@ test "inner blocks run for each outer condition, and tracks carry on between the
   expect lines_with(outcome, ", to ").map(line => copy line.last_bytes(1)) == ["4", "6", "3", "7"]
 }
 
+test "a track is chosen by all of its `per` factors, wherever they're crossed" with scenarios {
+  design = """
+    factor eye: left right; factor size: small large
+    staircase dim \{; per eye size; start 5; range 0 9; steps 1; down 1; }
+    block eyes \{; cross eye; order fixed; repeat 2
+      block sizes \{; cross size; show dim; order fixed; }
+    }
+    """
+  outcome = scripted(design, "c c w w  w c c w")
+  expect lines_with(outcome, ", to ").map(line => copy line.last_bytes(1))
+    == ["4", "4", "6", "6", "5", "3", "5", "7"]
+  expect lines_with(outcome, "reversal 1") == [
+    "reversal 1 of dim[eye=left size=small] at 4, turning stronger",
+    "reversal 1 of dim[eye=right size=small] at 6, turning fainter",
+  ]
+}
+
+test "an outer block keeps its weights and copies" with scenarios {
+  order = each("fixed", "shuffled")
+  design = """
+    factor eye: left*3 right
+    block eyes \{; cross eye; copies 2; order {order}; block b \{; show 1; }; }
+    """
+  outcome = scripted(design, "c*8")
+  expect lines_with(outcome, "eyes (eye=left) > b").size == 6
+  expect lines_with(outcome, "eyes (eye=right) > b").size == 2
+  expect outcome.stdout.contains("  eye=left          6     6\n  eye=right         2     2\n")
+}
+
 test "shuffled inner blocks each run once, in either order" with scenarios {
   design =
     "block all \{; repeat 20; blocks shuffled; block a \{; show 1; }; block b \{; show 1; }; }"
