@@ -1,16 +1,396 @@
-// Checks all that a generated session prints against a plain model, which is written from README.md
-// and calls nothing of the program's. It takes only the shuffled order from the output.
-import server/scenarios { run_command, write_file }
+// Checks every line that a session prints against a plain model, which is written from README.md
+// and NOTES.md and calls nothing of the program's. It takes only the shuffled order from the
+// output.
+import random
+import server/scenarios { CommandResult, run_command, write_file }
 import ./main
+import ./sketch { Block, Factor, Restriction, Sketch, Staircase, Words }
+
+type Answer = correct | wrong | spoiled
+
+// Every combination of the factors' values, each with the product of its weights.
+fn combinations(factors: [Factor]) -> List<(Words, Int)> {
+  first = factors.first() else return [([], 1)]
+  var found = List<(Words, Int)>()
+  for (word, weight) in first.choices {
+    for (rest, others) in combinations(factors[1..]) {
+      found.push(([word] + rest, weight * others))
+    }
+  }
+
+  found
+}
+
+// One pass's conditions, dealt out in rounds.
+fn deal(block: Block) -> List<Words> {
+  conditions = combinations(block.factors)
+  var dealt = List<Words>()
+  for round in 0..conditions.sum(it => it.1) * block.copies {
+    for (words, weight) in conditions {
+      if round < weight * block.copies { dealt.push(words) }
+    }
+  }
+
+  dealt
+}
+
+fn values(words: Words) -> Words { words.map(word => copy word.cut('=').1 else "") }
+
+fn has_all(words: Words, wanted: Words) -> Bool { wanted.all(word => words.has(word)) }
+
+// Whether the last of these conditions breaks the restriction.
+fn breaks(restriction: Restriction, seen: [Words]) -> Bool {
+  latest = seen[seen.size - 1]
+  match restriction.rule {
+    :ban(first, second) =>
+      seen.size >= 2 and has_all(seen[seen.size - 2], first) and has_all(latest, second)
+    :run(limit, of) => {
+      shared = of.map(word => latest.first_where(it => it.starts_with("{word}=")) else word)
+      seen.last_items(limit + 1).count(it => has_all(it, shared)) > limit
+    }
+  }
+}
+
+data Track {
+  name: Text,
+  staircase: Staircase,
+  words: Words,  // Its trials are those that have all of these.
+  level: Int,
+  since_move: List<Answer> = [],
+  moves: List<Int> = [],
+  turns: List<Int> = [],
+  cut_short: Int = 0,
+}
+
+fn tracks_of(staircase: Staircase) -> List<Track> {
+  combinations(staircase.per).map(((words, _)) => Track {
+    name: if words.is_empty() { staircase.name } else { "{staircase.name}[{words.join(" ")}]" },
+    staircase,
+    words: words + ["stimulus={staircase.name}"],
+    level: staircase.start,
+  })
+}
+
+// Returns the end of the trial's line, and the line for a reversal.
+fn Track.answer(edit self, answer: Answer) -> (Text, Text?) {
+  @since_move.push(answer)
+  (needed, sign, turning) = if answer == :correct {
+    (@staircase.down, -1, "fainter")
+  } else {
+    (@staircase.up, 1, "stronger")
+  }
+
+  if @since_move.last_items(needed).count(it => it == answer) < needed { return ("", none) }
+
+  var reversal: Text? = none
+  if @moves.last() == -sign {
+    @turns.push(@level)
+    reversal = "reversal {@turns.size} of {@name} at {@level}, turning {turning}"
+  }
+
+  @moves.push(sign)
+  @since_move = []
+  before = @level
+  wanted = before + sign * @staircase.steps[min(@turns.size, @staircase.steps.size - 1)]
+  @level = wanted.clamp(@staircase.lowest, @staircase.highest)
+  change = if @level == before { " stays at {@level}" } else { " {turning}, to {@level}" }
+  if @level == wanted { return (change, reversal) }
+  @cut_short += 1
+  ("{change}, the end of its range", reversal)
+}
+
+// By `down` and then `up`.
+const aims: [[Str; 3]; 3] = [
+  ["50.0%", "29.3%", "20.6%"],
+  ["70.7%", "50.0%", "39.6%"],
+  ["79.4%", "60.4%", "50.0%"],
+]
+
+fn Track.summary(self) -> Text {
+  var kept = copy @turns[min(@staircase.discard, @turns.size)..]
+  if kept.size % 2 == 1 { _ = kept.remove(0) }
+  estimate = if kept.is_empty() {
+    "too few reversals"
+  } else {
+    "{(F64(kept.sum() * 1_000_000) / F64(kept.size)).round() / 1_000_000.0}"
+  }
+
+  "{@name} {aims[@staircase.down - 1][@staircase.up - 1]} {@turns.size} {kept.size} {estimate}"
+}
+
+fn plural(count: Int, one: Str, many: Str) -> Text {
+  "{count} {if count == 1 { one } else { many }}"
+}
+
+data Model {
+  unread: Deque<Text>,  // The program's lines, without their padding or the blank ones.
+  script: List<Answer>,
+  tracks: List<Track>,
+  trials: Int = 0,
+  complete_passes: Map<Text, Int> = Map(),  // For each block that was begun.
+  // What came of each condition of a block. For an outer block, it's always `correct`.
+  answers: Map<(Text, Words), List<Answer>> = Map(),
+  breaches: Map<Text, Int> = Map(),
+  missed_goals: List<Text> = [],
+}
+
+data ScriptRanOut {}
+
+fn Model.peek(self) -> Text { @unread.first() else "" }
+
+fn Model.prints(edit self, line: Str) { expect @unread.pop_front() == line }
+
+// Whether the next line is the title of a block at or inside this path, or a breach on the way.
+fn Model.heads_for(self, path: Str) -> Bool { @peek().trim_prefix("! ").starts_with(path) }
+
+// Removes the condition whose turn it is. If they're shuffled, that's the one that was printed.
+fn take_turn(block: Block, edit waiting: List<Words>, was_printed: fn(Words) -> Bool) -> Words {
+  at = if block.is_fixed { some(0) } else { waiting.find_where(was_printed) }
+  waiting.remove(at else panic("{block.name} printed none of the conditions left in its pass"))
+}
+
+// `lead` is the path to the block, and `outer` has the values that are crossed on the way.
+fn Model.block(edit self, block: Block, lead: Str, outer: Words) {
+  @complete_passes.get_or_insert(block.name, 0) += 0
+  if block.children.is_empty() {
+    @trial_block(block, lead, outer)
+  } else {
+    @outer_block(block, lead, outer)
+  }
+}
+
+fn path_of(block: Block, lead: Str, pass: Int, words: Words) -> Text {
+  var details = List<Text>()
+  if block.passes > 1 { details.push("pass {pass}") }
+  if not words.is_empty() { details.push(words.join(" ")) }
+  if details.is_empty() {
+    "{lead}{block.name}"
+  } else {
+    "{lead}{block.name} ({details.join(", ")})"
+  }
+}
+
+fn Model.outer_block(edit self, block: Block, lead: Str, outer: Words) {
+  var seen = List<Words>()
+  for pass in 1..=block.passes {
+    var waiting = deal(block)
+    while not waiting.is_empty() {
+      words = take_turn(block, edit waiting, it => @heads_for(path_of(block, lead, pass, it)))
+      path = path_of(block, lead, pass, words)
+      seen.push(words)
+      @report_breaches(block, seen, path)
+
+      var children = copy block.children
+      while not children.is_empty() {
+        printed = children.find_where(child => @heads_for("{path} > {child.name}"))
+        at = if block.shuffles_children { printed else panic("a block is missing") } else { 0 }
+        @block(children.remove(at), "{path} > ", outer + words)
+      }
+
+      @answers.get_or_insert((block.name, words), []).push(:correct)
+    }
+
+    @complete_passes.increment(block.name)
+  }
+}
+
+fn Model.trial_block(edit self, block: Block, lead: Str, outer: Words) {
+  @prints("{lead}{block.name}")
+  @prints("trial pass {block.factors.map(it => it.name).join(" ")} level response")
+  earlier = @tracks.map(track => track.turns.size)
+  shown = deal(block).map(words => @track_for(outer + words)).filter_map(it => it)
+
+  var seen = List<Words>(), pass = 0, is_met = false
+  while pass < block.passes and not is_met {
+    pass += 1
+    var waiting = deal(block), correct = 0
+    size = waiting.size
+    while not waiting.is_empty() {
+      answer = @script.get(@trials) else fail ScriptRanOut {}
+      @trials += 1
+      words = take_turn(block, edit waiting, it => @peek().starts_with(@row_start(pass, it)))
+      @trial(@row_start(pass, words), outer + words, answer)
+      seen.push(words)
+      @report_breaches(block, seen, "trial {@trials}")
+
+      @answers.get_or_insert((block.name, words), []).push(answer)
+      if answer == :correct { correct += 1 }
+      if answer == :spoiled { waiting.push(words) }
+    }
+
+    @complete_passes.increment(block.name)
+    is_met = match block.goal {
+      none => false
+      some(:correct(share)) => correct * 100 >= size * share
+      some(:reversals(count)) => shown.all(at => @tracks[at].turns.size - earlier[at] >= count)
+    }
+  }
+
+  @close(block, lead, plural(pass, "pass", "passes"), is_met)
+}
+
+fn Model.close(edit self, block: Block, lead: Str, passes: Str, is_met: Bool) {
+  goal = match block.goal {
+    none => return @prints("{block.name} is complete after {passes}")
+    some(:correct(share)) => "{share}% correct in a pass"
+    some(:reversals(count)) => "{plural(count, "reversal", "reversals")} of every staircase"
+  }
+
+  if is_met {
+    return @prints("{block.name} is complete after {passes}, having reached {goal}")
+  }
+
+  @prints("! {block.name} stops after {passes}, short of {goal}")
+  @missed_goals.push("{lead}{block.name} never reached {goal}")
+}
+
+fn Model.track_for(self, words: Words) -> Size? {
+  @tracks.find_where(track => has_all(words, track.words))
+}
+
+fn Model.row_start(self, pass: Int, words: Words) -> Text {
+  "{@trials} {pass} {values(words).join(" ")} "
+}
+
+fn Model.trial(edit self, row_start: Str, words: Words, answer: Answer) {
+  track = @track_for(words)
+  level = if track is some(at) { "{@tracks[at].level}" } else { values(words)[words.size - 1] }
+  if answer == :spoiled {
+    return @prints("{row_start}{level} spoiled back in the queue")
+  }
+
+  at = track else return @prints("{row_start}{level} {answer.name}")
+  (change, reversal) = @tracks[at].answer(answer)
+  @prints("{row_start}{level} {answer.name}{change}")
+  if reversal is some(line) { @prints(line) }
+}
+
+fn Model.report_breaches(edit self, block: Block, seen: [Words], culprit: Str) {
+  for restriction in block.restrictions {
+    if not breaks(restriction, seen) { continue }
+    named = "`{restriction.text}` (line {restriction.line})"
+    @breaches.increment(named)
+    line = @unread.pop_front() else ""
+    expect line.cut(':').0 == "! {culprit} breaks {named}"
+  }
+}
+
+fn Model.balance(edit self, block: Block) {
+  passes = @complete_passes.get(block.name) else return
+  @prints("Balance of {block.name}, after {plural(passes, "complete pass", "complete passes")}")
+  @prints(
+    "condition per pass done{if block.children.is_empty() { " correct spoiled" } else { "" }}"
+  )
+  for (words, weight) in combinations(block.factors) {
+    answers = @answers.get((block.name, words)) else []
+    done = answers.count(it => it != :spoiled)
+    var row =
+      "{if words.is_empty() { "all" } else { words.join(" ") }} {weight * block.copies} {done}"
+    if block.children.is_empty() {
+      share = F64(answers.count(it => it == :correct) * 100) / F64(done)
+      row.add(" {if done == 0 { "-" } else { "{share.round()}%" }} {answers.size - done}")
+    }
+
+    @prints(row)
+  }
+
+  for child in block.children { @balance(child) }
+}
+
+fn Model.thresholds(edit self) {
+  @prints("Thresholds")
+  @prints("staircase aims at reversals averaged threshold")
+  tracks = copy @tracks
+  for track in tracks { @prints(track.summary()) }
+  for track in tracks.filter(it => it.cut_short > 0) {
+    times = plural(track.cut_short, "time", "times")
+    @prints("Take care: {track.name} ran into the end of its range {times}.")
+  }
+}
+
+// Returns the exit code.
+fn Model.session(edit self, blocks: [Block]) -> u8 {
+  var ran_out = false
+  {
+    for block in blocks { @block(block, "", []) }
+  } catch ScriptRanOut(_) {
+    ran_out = true
+  }
+
+  for block in blocks { @balance(block) }
+  @thresholds()
+
+  var problems =
+    @breaches.map((named, count) => "{named} was broken {plural(count, "time", "times")}")
+  problems += @missed_goals
+  if ran_out { problems.push("the responses ran out before its end") }
+
+  trials = plural(@trials, "trial", "trials")
+  @prints(
+    if problems.is_empty() {
+      "The session went as designed, in {trials}."
+    } else {
+      "The session didn't go as designed, in {trials}:"
+    }
+  )
+
+  for problem in problems { @prints(problem) }
+  if @trials < @script.size {
+    @prints("Scripted responses left unused: {@script.size - @trials}.")
+  }
+
+  if problems.is_empty() { 0 } else { 1 }
+}
+
+fn check_session(drawn: Sketch, script: [Answer], seed: u64) {
+  var outcome = CommandResult {}
+  scenarios.run(main.main, autostart: false, () => {
+    write_file("design", drawn.text)
+    outcome =
+      run_command("design --responses - --seed {seed}", input: script.map(it => it.name).join(" "))
+  })
+
+  var model = Model { unread: Deque(), script, tracks: drawn.staircases.flat_map(tracks_of) }
+  for line in outcome.stdout.lines() {
+    if not line.is_blank() { model.unread.push_back(line.words().list().join(" ")) }
+  }
+
+  model.prints("Rehearsal with scripted responses, seed {seed}")
+  expect outcome.exit_code == model.session(drawn.blocks)
+  expect model.unread.is_empty() and outcome.stderr == ""
+}
+
+// A short script tends to run out, and a long one to have responses left over.
+fn draw_script(seed: u64) -> List<Answer> {
+  var rng = random.stream(seed, 1), script = List<Answer>()
+  for _ in 0..if rng.chance(0.25) { rng.below(40) } else { 300 } {
+    script.push(
+      if rng.chance(0.1) { :spoiled } else if rng.chance(0.7) { :correct } else { :wrong }
+    )
+  }
+
+  script
+}
+
+test "a session of any shape agrees with a plain model" (seed: u64) with scenarios {
+  check_session(sketch.draw(seed), draw_script(seed), seed)
+}
+
+// A quick run of the tests gives the one above just a few seeds.
+test "the first sixty shapes agree with it on every run" with scenarios {
+  seed = u64(each(0..60))
+  check_session(sketch.draw(seed), draw_script(seed), seed)
+}
 
 type Few = Int where 1 <= it <= 3
-type Answer = correct | wrong | spoiled
 
 data Shape { weight: Few, copies: Few, passes: Few, down: Few, up: Few, limit: Few, is_fixed: Bool }
 
-// Levels are multiples of 10, from 0 to 100.
-fn Shape.design(self) -> Text {
-  """
+// One block whose two restrictions often conflict, and whose tracks have many reversals.
+fn Shape.sketch(self) -> Sketch {
+  run = "at most {@limit} in a row of size"
+  ban = "never stimulus=70 then size=large"
+  text = """
     factor size: small*{@weight} large
     staircase dim \{
       per size
@@ -27,110 +407,50 @@ fn Shape.design(self) -> Text {
       copies {@copies}
       repeat {@passes}
       order {if @is_fixed { "fixed" } else { "shuffled" }}
-      at most {@limit} in a row of size
-      never stimulus=70 then size=large
+      {run}
+      {ban}
     }
     """
-}
-
-type Track {
-  level: Int = 60,
-  since_move: List<Answer> = [],
-  moves: List<Int> = [],
-  turns: List<Int> = [],
-}
-
-// Returns the line that a reversal should print.
-fn Track.answer(edit self, shape: Shape, size: Str, answer: Answer) -> Text? {
-  if answer == :spoiled { return none }
-  @since_move.push(answer)
-  (needed, sign, turning) = if answer == :correct {
-    (shape.down, -1, "fainter")
-  } else {
-    (shape.up, 1, "stronger")
+  size = Factor { name: "size", choices: [("size=small", @weight), ("size=large", 1)] }
+  dim = Staircase {
+    name: "dim",
+    per: [size],
+    start: 60,
+    lowest: 0,
+    highest: 100,
+    steps: [30, 20, 10],
+    down: @down,
+    up: @up,
+    discard: 1,
   }
 
-  if @since_move.last_items(needed).count(it => it == answer) < needed { return none }
-
-  var line: Text? = none
-  if @moves.last() == -sign {
-    @turns.push(@level)
-    line = "reversal {@turns.size} of dim[size={size}] at {@level}, turning {turning}"
+  block = Block {
+    name: "main",
+    factors: [
+      size,
+      Factor { name: "stimulus", choices: [("stimulus=dim", 2), ("stimulus=70", 1)] },
+    ],
+    copies: @copies,
+    passes: @passes,
+    goal: none,
+    is_fixed: @is_fixed,
+    restrictions: [
+      Restriction { line: 17, text: run, rule: :run(@limit, ["size"]) },
+      Restriction { line: 18, text: ban, rule: :ban(["stimulus=70"], ["size=large"]) },
+    ],
+    children: [],
+    shuffles_children: false,
   }
 
-  @moves.push(sign)
-  @since_move = []
-  @level = (@level + sign * [30, 20, 10][min(@turns.size, 2)]).clamp(0, 100)
-  line
+  Sketch { text, staircases: [dim], blocks: [block] }
 }
 
-fn Track.threshold(self) -> F64? {
-  if @turns.size < 3 { return none }
-  kept = @turns[if @turns.size % 2 == 1 { 1 } else { 2 }..]
-  F64(kept.sum()) / F64(kept.size)
-}
-
-test "a session agrees with a plain model" (shape: Shape, answers: List<Answer>, seed: u64)
+test "one tightly restricted block agrees with it" (shape: Shape, answers: List<Answer>, seed: u64)
     with scenarios {
   // Repeating the answers makes long sessions, and the correct ones are enough to finish.
-  script = answers + answers + answers + List.filled(108, Answer.correct)
-  var output = "", exit_code = 0
-  scenarios.run(main.main, autostart: false, () => {
-    write_file("design", shape.design())
-    outcome =
-      run_command("design --responses - --seed {seed}", input: script.map(it => it.name).join(" "))
-    output = outcome.stdout
-    exit_code = Int(outcome.exit_code)
-  })
-
-  var tracks = Map<Text, Track>(), done = Map<Text, Int>(), sizes = List<Text>()
-  var previous = "", remarks = List<Text>()
-  for line in output.lines() {
-    [number, pass, size, stimulus, level, response, ..] = line.words().list() else continue
-    if number.to_int() is none { continue }
-    answer = script[sizes.size]
-    sizes.push(size)
-    expect number == "{sizes.size}" and response == answer.name
-    if answer != :spoiled { done.increment("{pass} {size} {stimulus}") }
-
-    edit track = tracks.get_or_insert(size, Track {})
-    expect level == if stimulus == "dim" { "{track.level}" } else { "70" }
-    if stimulus == "dim" and track.answer(shape, size, answer) is some(reversal) {
-      remarks.push(reversal)
-    }
-
-    if sizes.last_items(shape.limit + 1).count(it => it == size) > shape.limit {
-      remarks.push("! trial {number} breaks `at most {shape.limit} in a row of size` (line 17)")
-    }
-
-    if previous == "70" and size == "large" {
-      remarks.push("! trial {number} breaks `never stimulus=70 then size=large` (line 18)")
-    }
-
-    previous = stimulus
-  }
-
-  lines = output.lines().map(line => line.trim())
-  printed = lines.filter(line => line.starts_with("reversal ") or line.starts_with("!"))
-  expect printed.map(line => copy line.cut(':').0) == remarks
-  expect exit_code == Int(remarks.any(remark => remark.starts_with("!")))
-
-  expect done.size == shape.passes * 4
-  for pass in 1..=shape.passes {
-    expect done["{pass} small dim"] == shape.copies * shape.weight * 2
-    expect done["{pass} small 70"] == shape.copies * shape.weight
-    expect done["{pass} large dim"] == shape.copies * 2
-    expect done["{pass} large 70"] == shape.copies
-  }
-
-  for size, track in tracks {
-    row = lines.first_where(line => line.starts_with("dim[size={size}] "))
-      else panic("a row is missing")
-    estimate = row.words().list()[4]
-    if track.threshold() is some(mean) {
-      expect estimate.to_float() is some(number) and (number - mean).abs() < 0.000001
-    } else {
-      expect estimate == "too"
-    }
-  }
+  check_session(
+    shape.sketch(),
+    answers + answers + answers + List.filled(108, Answer.correct),
+    seed,
+  )
 }
