@@ -51,6 +51,32 @@ fn breaks(restriction: Restriction, seen: [Words]) -> Bool {
   }
 }
 
+// Where a pass stood when its order was last chosen: at its start, or after a spoiled trial.
+data Planned { seen: List<Words>, waiting: List<Words> }
+
+// Tries every order of what's waiting. No restriction that's drawn looks back past three
+// conditions.
+fn can_meet(restrictions: [Restriction], planned: Planned) -> Bool {
+  planned.waiting.is_empty() or Set.of(planned.waiting).any(next => {
+    var rest = Planned { seen: planned.seen.last_items(3) + [next], waiting: planned.waiting }
+    _ = rest.waiting.remove(planned.waiting.find(next) else panic("it came from there"))
+    not restrictions.any(it => breaks(it, rest.seen)) and can_meet(restrictions, rest)
+  })
+}
+
+fn check_reason(block: Block, planned: Planned, reason: Str) {
+  if block.is_fixed {
+    expect reason == "the order is fixed"
+  } else if reason == "no order was found that meets the restrictions together" {
+    expect block.restrictions.size > 1
+  } else {
+    expect reason == "no order of the rest of the pass could meet every restriction"
+
+    // A longer pass has too many orders to try.
+    if planned.waiting.size <= 8 { expect not can_meet(block.restrictions, planned) }
+  }
+}
+
 data Track {
   name: Text,
   staircase: Staircase,
@@ -119,7 +145,7 @@ fn Track.summary(self) -> Text {
 }
 
 fn plural(count: Int, one: Str, many: Str) -> Text {
-  "{count} {if count == 1 { one } else { many }}"
+  "{count.with_commas()} {if count == 1 { one } else { many }}"
 }
 
 data Model {
@@ -174,11 +200,12 @@ fn Model.outer_block(edit self, block: Block, lead: Str, outer: Words) {
   var seen = List<Words>()
   for pass in 1..=block.passes {
     var waiting = deal(block)
+    planned = Planned { seen, waiting }
     while not waiting.is_empty() {
       words = take_turn(block, edit waiting, it => @heads_for(path_of(block, lead, pass, it)))
       path = path_of(block, lead, pass, words)
       seen.push(words)
-      @report_breaches(block, seen, path)
+      @report_breaches(block, planned, seen, path)
 
       var children = copy block.children
       while not children.is_empty() {
@@ -204,6 +231,7 @@ fn Model.trial_block(edit self, block: Block, lead: Str, outer: Words) {
   while pass < block.passes and not is_met {
     pass += 1
     var waiting = deal(block), correct = 0
+    var planned = Planned { seen, waiting }
     size = waiting.size
     while not waiting.is_empty() {
       answer = @script.get(@trials) else fail ScriptRanOut {}
@@ -211,11 +239,14 @@ fn Model.trial_block(edit self, block: Block, lead: Str, outer: Words) {
       words = take_turn(block, edit waiting, it => @peek().starts_with(@row_start(pass, it)))
       @trial(@row_start(pass, words), outer + words, answer)
       seen.push(words)
-      @report_breaches(block, seen, "trial {@trials}")
+      @report_breaches(block, planned, seen, "trial {@trials}")
 
       @answers.get_or_insert((block.name, words), []).push(answer)
       if answer == :correct { correct += 1 }
-      if answer == :spoiled { waiting.push(words) }
+      if answer == :spoiled {
+        waiting.push(words)
+        planned = Planned { seen, waiting }
+      }
     }
 
     @complete_passes.increment(block.name)
@@ -265,13 +296,15 @@ fn Model.trial(edit self, row_start: Str, words: Words, answer: Answer) {
   if reversal is some(line) { @prints(line) }
 }
 
-fn Model.report_breaches(edit self, block: Block, seen: [Words], culprit: Str) {
+fn Model.report_breaches(edit self, block: Block, planned: Planned, seen: [Words], culprit: Str) {
   for restriction in block.restrictions {
     if not breaks(restriction, seen) { continue }
     named = "`{restriction.text}` (line {restriction.line})"
     @breaches.increment(named)
     line = @unread.pop_front() else ""
-    expect line.cut(':').0 == "! {culprit} breaks {named}"
+    (breach, reason) = line.cut_text(": ")
+    expect breach == "! {culprit} breaks {named}"
+    check_reason(block, planned, reason else "")
   }
 }
 
@@ -377,8 +410,8 @@ test "a session of any shape agrees with a plain model" (seed: u64) with scenari
 }
 
 // A quick run of the tests gives the one above just a few seeds.
-test "the first sixty shapes agree with it on every run" with scenarios {
-  seed = u64(each(0..60))
+test "the first 150 shapes agree with it on every run" with scenarios {
+  seed = u64(each(0..150))
   check_session(sketch.draw(seed), draw_script(seed), seed)
 }
 
@@ -453,4 +486,9 @@ test "one tightly restricted block agrees with it" (shape: Shape, answers: List<
     answers + answers + answers + List.filled(108, Answer.correct),
     seed,
   )
+}
+
+test "so does a session of over a thousand trials" with scenarios {
+  shape = Shape { weight: 3, copies: 3, passes: 3, down: 1, up: 1, limit: 1, is_fixed: true }
+  check_session(shape.sketch(), List.filled(1000, Answer.spoiled) + draw_script(1), 1)
 }
