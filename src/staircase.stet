@@ -57,6 +57,8 @@ pub type Staircase {
 
 pub fn Staircase.new(take procedure: Procedure) -> Staircase {
   claim result.level == old procedure.start and result.reversals.is_empty()
+  claim result.procedure == old procedure and result.direction is none
+  claim result.correct_streak == 0 and result.wrong_streak == 0
 
   Staircase { level: procedure.start, procedure }
 }
@@ -89,6 +91,20 @@ pub fn Staircase.record(edit self, response: Response) -> Move? {
       } else {
         move.direction == :stronger and (@level > old @level or @level == @procedure.highest)
       }
+  }
+
+  // It goes one whole step, of the size for its number of reversals, or else says that the range
+  // ended first.
+  claim if result is some(move) {
+    spec step =
+      (@procedure.steps.get(@reversals.size) else @procedure.steps[@procedure.steps.size - 1]).units
+    spec distance = (@level.units - old @level.units).abs()
+    if move.is_cut_short {
+      distance < step
+        and @level == if response == :correct { @procedure.lowest } else { @procedure.highest }
+    } else {
+      distance == step
+    }
   }
 
   // Every change of direction is kept and returned, and nothing else counts as one.
@@ -138,12 +154,28 @@ fn Staircase.move(edit self, direction: Direction) -> Move {
 // The reversals that the estimate rests on. There's an even number of them, since one more peak
 // than troughs would pull the mean up.
 pub fn Staircase.counted_reversals(self) -> [Level] {
+  claim result.size % 2 == 0 and result == @reversals[@reversals.size - result.size..]
+  claim if @reversals.size < @procedure.discard {
+    result.is_empty()
+  } else {
+    0 <= @reversals.size - @procedure.discard - result.size <= 1
+  }
+
   kept = max(@reversals.size - @procedure.discard, 0)
   @reversals.last_items(kept - kept % 2)
 }
 
 // The mean of the counted reversals, or none if there are too few.
 pub fn Staircase.threshold(self) -> Level? {
+  claim (result is none) == (@reversals.size - @procedure.discard < 2)
+  claim if result is some(mean) { is_rounded_mean(mean, @counted_reversals()) }
+
+  // An estimate is never beyond all of the levels that it rests on.
+  claim if result is some(mean) {
+    @counted_reversals().any(level => level <= mean)
+      and @counted_reversals().any(level => level >= mean)
+  }
+
   counted = @counted_reversals()
   if counted.is_empty() { return none }
 
@@ -151,4 +183,16 @@ pub fn Staircase.threshold(self) -> Level? {
   for level in counted { total += level.units }
   half = if total < 0 { -counted.size / 2 } else { counted.size / 2 }
   Level.units(Int((total + half) / counted.size))
+}
+
+// Whether no level is nearer to the exact mean. Of two that are as near, it's the one further
+// from 0.
+spec fn is_rounded_mean(mean: Level, levels: [Level]) -> Bool {
+  total = levels.sum(level => level.units)
+  twice_the_error = 2 * (mean.units * levels.size - total)
+  if total < 0 {
+    -levels.size <= twice_the_error < levels.size
+  } else {
+    -levels.size < twice_the_error <= levels.size
+  }
 }

@@ -25,6 +25,10 @@ pub fn run<E>(
 
   claim if succeeds { result.condition == (old pass).next() }
 
+  claim if succeeds and sources[result.condition] is :constant(constant) {
+    result.level == constant and result.move is none
+  }
+
   // A staircase sets its trial's level, and takes the response. No other is touched.
   claim if succeeds {
     every at, before in old staircases {
