@@ -17,6 +17,14 @@ pub data TooMany {}
 // Returns every combination of the factors' values, with the last factor changing fastest. Each has
 // `copies` times the product of its weights for its count.
 pub fn cross(factors: [Factor], copies: Count) -> List<Condition> {
+  // Every combination comes up as often as it was declared, and one that wasn't declared never
+  // does.
+  claim if succeeds and are_distinct(factors) {
+    every values: Values {
+      times_of(result, factors, values) == copies * weight_of(factors, values)
+    }
+  }
+
   var total = copies
   for factor in factors {
     var weights = 0
@@ -28,15 +36,87 @@ pub fn cross(factors: [Factor], copies: Count) -> List<Condition> {
   }
 
   var conditions: List<Condition> = [Condition { values: Map(), count: copies }]
-  for factor in factors {
-    conditions = conditions.flat_map(condition => factor.options.map(option => {
-      var values = condition.values
-      values[factor.name] = option.value
-      Condition { values, count: condition.count * option.weight }
-    }))
+  for at, factor in factors {
+    invariant if are_distinct(factors) {
+      every values: Values {
+        times_of(conditions, factors[..at], values) == copies * weight_of(factors[..at], values)
+      }
+    }
+
+    conditions = split(conditions, factor, proof_only(factors[..at]))
   }
 
   conditions
+}
+
+// Replaces each condition with one for each of the factor's values. The conditions have the values
+// of the `earlier` factors.
+fn split(
+  conditions: [Condition],
+  factor: Factor,
+  earlier: ProofOnly<List<Factor>>,
+) -> List<Condition> {
+  claim if every other in earlier { other.name != factor.name } {
+    every values: Values {
+      times_of(result, earlier + [factor], values)
+        == times_of(conditions, earlier, values)
+          * weight_in(factor.options, values.get(factor.name))
+    }
+  }
+
+  var parts = List<Condition>()
+  for at, condition in conditions {
+    for done, option in factor.options {
+      invariant if every other in earlier { other.name != factor.name } {
+        every values: Values {
+          times_of(parts, earlier + [factor], values)
+            == times_of(conditions[..at], earlier, values) * weight_in(
+              factor.options,
+              values.get(factor.name),
+            )
+              + times_of([condition], earlier, values) * weight_in(
+                factor.options[..done],
+                values.get(factor.name),
+              )
+        }
+      }
+
+      var values = condition.values
+      values[factor.name] = option.value
+      parts.push(Condition { values, count: condition.count * option.weight })
+    }
+  }
+
+  parts
+}
+
+spec fn are_distinct(factors: [Factor]) -> Bool {
+  every at, factor in factors {
+    every other in factors[..at] { other.name != factor.name }
+  }
+}
+
+// How often the conditions have just what `values` has for each of these factors.
+spec fn times_of(conditions: [Condition], factors: [Factor], values: Values) -> Int {
+  conditions.sum(condition => if agree(factors, condition.values, values) {
+    condition.count
+  } else {
+    0
+  })
+}
+
+spec fn agree(factors: [Factor], one: Values, other: Values) -> Bool {
+  every factor in factors { one.get(factor.name) == other.get(factor.name) }
+}
+
+// The product of the values' weights, which is 0 if a factor has no such value.
+spec fn weight_of(factors: [Factor], values: Values) -> Int {
+  last = factors.last() else return 1
+  weight_of(factors[..factors.size - 1], values) * weight_in(last.options, values.get(last.name))
+}
+
+spec fn weight_in(options: [Option], value: Text?) -> Int {
+  options.sum(option => if value == option.value { option.weight } else { 0 })
 }
 
 // Gives values as a design spells them, as in "eye=left size=small".
@@ -46,5 +126,11 @@ pub fn describe(values: Values) -> Text {
 
 // Whether `values` has every one of the wanted values.
 pub fn matches(values: Values, wanted: Values) -> Bool {
+  claim result == has_values(values, wanted)
+
   wanted.all((factor, value) => values.get(factor) == value)
+}
+
+pub spec fn has_values(values: Values, wanted: Values) -> Bool {
+  every factor, value in wanted { values.has(factor) and values[factor] == value }
 }
