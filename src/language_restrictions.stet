@@ -19,20 +19,7 @@ fn read_run(statement: Statement, factors: [Factor], crossed: [Condition]) -> Ru
   ["most", limit, "in", "a", "row", "of", _, ..] =
     statement.arguments else fail statement.expected("at most 2 in a row of side")
   selection = read_selection(statement, statement.arguments[6..], factors)
-
-  var numbers = Map<List<Text>, Size>(), groups = List<Size?>()
-  for condition in crossed {
-    if not conditions.matches(condition.values, selection.wanted) {
-      groups.push(none)
-      continue
-    }
-
-    shared = selection.alike.map(name => condition.values[name])
-    unused = numbers.size
-    groups.push(numbers.get_or_insert(shared, unused))
-  }
-
-  :run(statement.count(limit), groups)
+  restriction.limit_runs(statement.count(limit), selection.alike, selection.wanted, crossed)
 }
 
 fn read_ban(statement: Statement, factors: [Factor], crossed: [Condition]) -> Rule {
@@ -41,10 +28,7 @@ fn read_ban(statement: Statement, factors: [Factor], crossed: [Condition]) -> Ru
   middle = words.find("then") else fail statement.expected(form)
   first = read_values(statement, words[..middle], factors, form)
   second = read_values(statement, words[middle + 1..], factors, form)
-  :ban(
-    crossed.map(it => conditions.matches(it.values, first)),
-    crossed.map(it => conditions.matches(it.values, second)),
-  )
+  restriction.ban(first, second, crossed)
 }
 
 // In `side size=small`, the trials have to be alike in their side, and small is the wanted size.

@@ -1,12 +1,74 @@
 // Restrictions on the order of a block's conditions, and the check that finds every breach.
 // Each list in a rule has an item for each of the block's conditions.
-import ./conditions { Count }
+import ./conditions { Condition, Count, Values, has_values }
 
 pub type Rule =
   // At most `limit` in a row from one group. A condition with no group is free.
   | run(limit: Count, groups: List<Size?>)
   // Never one of the second kind straight after one of the first.
   | ban(is_first: List<Bool>, is_second: List<Bool>)
+
+// Limits runs of the conditions that have the wanted values, and agree on the factors in `alike`.
+pub fn limit_runs(limit: Count, alike: [Text], wanted: Values, crossed: [Condition]) -> Rule {
+  claim result is :run(most, groups)
+    and most == limit
+    and are_groups(groups, alike, wanted, crossed)
+
+  var numbers = Map<List<Text?>, Size>(), groups = List<Size?>()
+  for at, condition in crossed {
+    invariant groups.size == at
+    invariant every _, number in numbers { number < numbers.size }
+    invariant every a, m in numbers {
+      every b, n in numbers { (m == n) == (a == b) }
+    }
+
+    invariant every done, group in groups {
+      if has_values(crossed[done].values, wanted) {
+        group is not none
+          and group == numbers.get(alike.map(name => crossed[done].values.get(name)))
+      } else {
+        group is none
+      }
+    }
+
+    if not conditions.matches(condition.values, wanted) {
+      groups.push(none)
+      continue
+    }
+
+    shared = alike.map(name => condition.values.get(name))
+    unused = numbers.size
+    groups.push(numbers.get_or_insert(shared, unused))
+  }
+
+  :run(limit, groups)
+}
+
+// Just the wanted conditions have a group, and two have the same one just if they're alike.
+spec fn are_groups(groups: [Size?], alike: [Text], wanted: Values, crossed: [Condition]) -> Bool {
+  groups.size == crossed.size
+    and (every at, one in crossed { (groups[at] is not none) == has_values(one.values, wanted) })
+    and every a, one in crossed {
+      every b, other in crossed {
+        if groups[a] is not none and groups[b] is not none {
+          (groups[a] == groups[b])
+            == every name in alike { one.values.get(name) == other.values.get(name) }
+        }
+      }
+    }
+}
+
+// Bans a condition that has the second values straight after one that has the first.
+pub fn ban(first: Values, second: Values, crossed: [Condition]) -> Rule {
+  claim result is :ban(is_first, is_second)
+    and is_first == crossed.map(it => has_values(it.values, first))
+    and is_second == crossed.map(it => has_values(it.values, second))
+
+  :ban(
+    crossed.map(it => conditions.matches(it.values, first)),
+    crossed.map(it => conditions.matches(it.values, second)),
+  )
+}
 
 pub data Restriction { line: Int, text: Text, rule: Rule }
 
