@@ -12,7 +12,7 @@ pub type Printer { columns: List<Column> = [] }
 pub fn Printer.new() -> Printer { Printer {} }
 
 pub Printer is Transcript {
-  fn add(edit self, event: Event) {
+  fn add(edit self, _depth: Int, event: Event) {
     match event {
       :began(title, factors) => {
         @columns = factors.map(column_for)
@@ -20,6 +20,7 @@ pub Printer is Transcript {
         Console.print(@row("trial", "pass", factor => factor, "level", "response"))
       }
       :presented(presentation) => @print_trial(presentation)
+      :entered(_, _) => {}  // The titles of the blocks inside say so.
       :breached(breach) => {
         lead = if breach.is_trial { remark_indent } else { "\n" }
         Console.print(

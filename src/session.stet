@@ -10,9 +10,12 @@ import ./restriction { History }
 import ./staircase { Staircase }
 import ./trial { Source, Trial }
 
+part session_rules
+
 pub type Event =
   | began(title: Text, factors: List<Factor>)
   | presented(Presentation)
+  | entered(pass: Int, condition: Size)  // This is a condition of a block with others inside it.
   | breached(Breach)
   | ended(Ending)
 
@@ -33,7 +36,8 @@ pub type Cause = fixed_order | impossible | not_found
 pub data Ending { block: Text, passes: Int, goal: Goal?, is_goal_met: Bool }
 
 pub port Transcript {
-  add(event: Event)
+  // `depth` is how many blocks enclose the one that the event is about.
+  add(depth: Int, event: Event)
 }
 
 // What came of one condition of a block, over the whole session.
@@ -74,7 +78,7 @@ pub fn run(design: Design, take rng: random.Rng) -> Session {
 }
 
 // Where a block is being run: inside which others, and with which values of their factors.
-data Context { path: Text = "", values: Values = Map() }
+data Context { path: Text = "", values: Values = Map(), depth: Int = 0 }
 
 fn Context.path_to(self, step: Str) -> Text {
   if @path.is_empty() { step } else { "{@path} > {step}" }
@@ -92,10 +96,15 @@ fn Context.enter(self, block: Block, pass: Int, condition: Condition) -> Context
   if block.passes > 1 { details.push("pass {pass}") }
   if not condition.values.is_empty() { details.push(conditions.describe(condition.values)) }
   step = if details.is_empty() { block.name } else { "{block.name} ({details.join(", ")})" }
-  Context { path: @path_to(step), values: @values_for(condition) }
+  Context { path: @path_to(step), values: @values_for(condition), depth: @depth + 1 }
 }
 
 fn Session.run_block(edit self, block: Block, context: Context) {
+  claim is_within(context.depth)
+
+  // Rule 3.
+  claim if succeeds { are_declared_passes(block, turns(context.depth)) }
+
   if not @tallies.has(block.name) {
     @tallies[block.name] = Tally { by_condition: List.filled(block.conditions.size, Outcomes {}) }
   }
@@ -113,31 +122,69 @@ fn Session.run_children(
   order: Order,
   context: Context,
 ) {
-  var history = History()
-  for number in 1..=block.passes {
-    var pass = new_pass(block)
-    cause = @arrange(block, history, edit pass)
-    while pass.next() is some(condition) {
-      inner = context.enter(block, number, block.conditions[condition])
-      @note_order(block, edit history, condition, inner.path, cause)
+  claim is_within(context.depth)
+  claim if succeeds { are_declared_passes(block, turns(context.depth)) }
 
-      var turns = List.filled_by(children.size, at => at)
-      if order == :shuffled { @rng.shuffle(edit turns) }
-      for at in turns { @run_block(children[at], inner) }
-      pass.complete_next()
-      @tallies[block.name].by_condition[condition].done += 1
+  var history = History()
+  for done in 0..block.passes {
+    invariant is_within(context.depth)
+    invariant every turn in turns(context.depth) { 1 <= turn.pass <= done }
+    invariant every pass in 1..=done { is_balanced(block, turns(context.depth), pass) }
+
+    @run_outer_pass(block, children, order, context, done + 1, edit history)
+  }
+}
+
+fn Session.run_outer_pass(
+  edit self,
+  block: Block,
+  children: [Block],
+  order: Order,
+  context: Context,
+  number: Int,
+  edit history: History,
+) {
+  claim is_within(context.depth)
+  claim every turn in turns(context.depth) { turn.pass == number }
+  claim if succeeds { is_balanced(block, turns(context.depth), number) }
+
+  var pass = new_pass(block)
+  cause = @arrange(block, history, edit pass)
+  while pass.next() is some(condition) {
+    invariant is_within(context.depth)
+    invariant every turn in turns(context.depth) { turn.pass == number }
+    invariant every at in 0..block.conditions.size {
+      times_done(turns(context.depth), number, at) == pass.completed().count(it => it == at)
     }
 
-    @tallies[block.name].complete_passes += 1
+    inner = context.enter(block, number, block.conditions[condition])
+    Transcript.add(context.depth, :entered(number, condition))
+    @note_order(block, context.depth, edit history, condition, inner.path, cause)
+    @run_each(children, order, inner)
+    pass.complete_next()
+    @tallies[block.name].by_condition[condition].done += 1
   }
+
+  @tallies[block.name].complete_passes += 1
+}
+
+fn Session.run_each(edit self, blocks: [Block], order: Order, context: Context) {
+  claim is_within(context.depth)
+
+  var positions = List.filled_by(blocks.size, at => at)
+  if order == :shuffled { @rng.shuffle(edit positions) }
+  for at in positions { @run_block(blocks[at], context) }
 }
 
 // One run of a block that shows trials. Both lists have an item for each condition.
 data Run { values: List<Values>, sources: List<Source>, history: History }
 
 fn Session.run_trials(edit self, block: Block, stimuli: Map<Text, Stimulus>, context: Context) {
+  claim is_within(context.depth)
+  claim if succeeds { are_declared_passes(block, turns(context.depth)) }
+
   title = context.path_to(block.name)
-  Transcript.add(:began(title, block.factors))
+  Transcript.add(context.depth, :began(title, block.factors))
   values = block.conditions.map(condition => context.values_for(condition))
   sources = values.map(it => @source_of(stimuli[it[stimulus_factor]], it))
   tracks =
@@ -146,8 +193,13 @@ fn Session.run_trials(edit self, block: Block, stimuli: Map<Text, Stimulus>, con
 
   var run = Run { values, sources, history: History() }, passes = 0, is_goal_met = false
   while passes < block.passes and not is_goal_met {
+    invariant is_within(context.depth)
+    invariant every turn in turns(context.depth) { 1 <= turn.pass <= passes }
+    invariant every pass in 1..=passes { is_balanced(block, turns(context.depth), pass) }
+    invariant if is_goal_met { block.goal is not none and passes >= 1 }
+
     passes += 1
-    correct = @run_pass(block, passes, edit run)
+    correct = @run_pass(block, context.depth, passes, edit run)
     is_goal_met = block.goal is some(goal) and goal.is_met(Progress {
       reversals: earlier_reversals.map(((at, earlier)) => @staircases[at].reversals.size - earlier),
       correct,
@@ -159,14 +211,29 @@ fn Session.run_trials(edit self, block: Block, stimuli: Map<Text, Stimulus>, con
     @missed_goals.push("{title} never reached {goal.describe()}")
   }
 
-  Transcript.add(:ended(Ending { block: block.name, passes, goal: block.goal, is_goal_met }))
+  Transcript.add(context.depth, :ended(Ending {
+    block: block.name,
+    passes,
+    goal: block.goal,
+    is_goal_met,
+  }))
 }
 
 // Returns how many answers were correct.
-fn Session.run_pass(edit self, block: Block, number: Int, edit run: Run) -> Int {
+fn Session.run_pass(edit self, block: Block, depth: Int, number: Int, edit run: Run) -> Int {
+  claim is_within(depth)
+  claim every turn in turns(depth) { turn.pass == number }
+  claim if succeeds { is_balanced(block, turns(depth), number) }
+
   var pass = new_pass(block), correct = 0
   var cause = @arrange(block, run.history, edit pass)
   while pass.next() is not none {
+    invariant is_within(depth)
+    invariant every turn in turns(depth) { turn.pass == number }
+    invariant every at in 0..block.conditions.size {
+      times_done(turns(depth), number, at) == pass.completed().count(it => it == at)
+    }
+
     trial = trial.run(edit pass, edit @staircases, run.sources, (condition, level) => {
       Subject.respond(run.values[condition], level) else fail OutOfResponses {}
     })
@@ -175,8 +242,15 @@ fn Session.run_pass(edit self, block: Block, number: Int, edit run: Run) -> Int 
     @count(block, source, trial)
     track = if source is :staircase(at) { some(@tracks[at].name()) } else { none }
     values = run.values[trial.condition]
-    Transcript.add(:presented(Presentation { number: @trials, pass: number, values, track, trial }))
-    @note_order(block, edit run.history, trial.condition, "trial {@trials}", cause)
+    Transcript.add(depth, :presented(Presentation {
+      number: @trials,
+      pass: number,
+      values,
+      track,
+      trial,
+    }))
+
+    @note_order(block, depth, edit run.history, trial.condition, "trial {@trials}", cause)
 
     if trial.response == :correct { correct += 1 }
     if trial.response == :spoiled { cause = @arrange(block, run.history, edit pass) }
@@ -200,15 +274,19 @@ fn Session.count(edit self, block: Block, source: Source, trial: Trial) {
 fn Session.note_order(
   edit self,
   block: Block,
+  depth: Int,
   edit history: History,
   condition: Size,
   culprit: Str,
   cause: Cause,
 ) {
+  claim is_within(depth)
+  claim turns(depth).is_empty()
+
   for at in history.add(block.restrictions, condition) {
     restriction = block.restrictions[at].describe()
     @breaches.increment(restriction)
-    Transcript.add(:breached(Breach {
+    Transcript.add(depth, :breached(Breach {
       culprit,
       is_trial: block.content is :trial(_),
       restriction,

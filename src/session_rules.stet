@@ -1,0 +1,49 @@
+// The terms in which the session's claims describe its transcript.
+part of session
+
+// One condition of a block coming up: as a trial, or for the blocks inside.
+spec data Turn { pass: Int, condition: Int, is_spoiled: Bool }
+
+// The turns of the block that's at this depth, leaving out those of the blocks inside it.
+spec fn turns(depth: Int) -> [Turn] {
+  Transcript.add.calls.flat_map(call => if call.args.depth == depth {
+    turns_in(call.args.event)
+  } else {
+    []
+  })
+}
+
+spec fn turns_in(event: Event) -> [Turn] {
+  match event {
+    :presented(shown) => [
+      Turn {
+        pass: shown.pass,
+        condition: shown.trial.condition,
+        is_spoiled: shown.trial.response == :spoiled,
+      },
+    ]
+    :entered(pass, condition) => [Turn { pass, condition, is_spoiled: false }]
+    :began(_, _) | :breached(_) | :ended(_) => []
+  }
+}
+
+spec fn times_done(all: [Turn], pass: Int, condition: Int) -> Int {
+  all.count(turn => turn.pass == pass and turn.condition == condition and not turn.is_spoiled)
+}
+
+spec fn is_balanced(block: Block, all: [Turn], pass: Int) -> Bool {
+  every at, condition in block.conditions { times_done(all, pass, at) == condition.count }
+}
+
+// There are as many passes as were declared, and each is balanced. Only a goal can leave some out.
+spec fn are_declared_passes(block: Block, all: [Turn]) -> Bool {
+  (every turn in all { 1 <= turn.pass <= block.passes }) and every pass in 1..=block.passes {
+    is_balanced(block, all, pass)
+      or (block.goal is not none and pass > 1 and every turn in all { turn.pass < pass })
+  }
+}
+
+// Nothing is told of a block that's further out.
+spec fn is_within(depth: Int) -> Bool {
+  every call in Transcript.add.calls { call.args.depth >= depth }
+}
