@@ -88,6 +88,9 @@ pub fn History.add(edit self, restrictions: [Restriction], condition: Size) -> L
     result.count(it => it == at) == if ends_in_breach(restriction.rule, @seen) { 1 } else { 0 }
   }
 
+  claim result.map(at => restrictions[at])
+    == restrictions.filter(it => ends_in_breach(it.rule, @seen))
+
   @seen.push(condition)
   var broken = List<Size>()
   for at, restriction in restrictions {
@@ -119,7 +122,7 @@ pub fn run_length(groups: [Size?], seen: [Size], enough: Int) -> Size {
 }
 
 // What it means for the last condition of a sequence to break a rule.
-spec fn ends_in_breach(rule: Rule, seen: [Size]) -> Bool {
+pub spec fn ends_in_breach(rule: Rule, seen: [Size]) -> Bool {
   last = seen.size - 1
   match rule {
     :run(limit, groups) => seen.size > limit

@@ -6,7 +6,7 @@ import ./goal { Goal, Progress }
 import ./pass { Pass }
 import ./planner
 import ./response { Subject }
-import ./restriction { History }
+import ./restriction { History, Restriction, ends_in_breach }
 import ./staircase { Staircase }
 import ./trial { Source, Trial }
 
@@ -105,6 +105,9 @@ fn Session.run_block(edit self, block: Block, context: Context) {
   // Rule 3.
   claim if succeeds { are_declared_passes(block, turns(context.depth)) }
 
+  // Rule 4.
+  claim marks(context.depth) == marks_due(block.restrictions, seen(context.depth))
+
   if not @tallies.has(block.name) {
     @tallies[block.name] = Tally { by_condition: List.filled(block.conditions.size, Outcomes {}) }
   }
@@ -124,12 +127,15 @@ fn Session.run_children(
 ) {
   claim is_within(context.depth)
   claim if succeeds { are_declared_passes(block, turns(context.depth)) }
+  claim marks(context.depth) == marks_due(block.restrictions, seen(context.depth))
 
   var history = History()
   for done in 0..block.passes {
     invariant is_within(context.depth)
     invariant every turn in turns(context.depth) { 1 <= turn.pass <= done }
     invariant every pass in 1..=done { is_balanced(block, turns(context.depth), pass) }
+    invariant history.seen == seen(context.depth)
+      and marks(context.depth) == marks_due(block.restrictions, seen(context.depth))
 
     @run_outer_pass(block, children, order, context, done + 1, edit history)
   }
@@ -147,6 +153,9 @@ fn Session.run_outer_pass(
   claim is_within(context.depth)
   claim every turn in turns(context.depth) { turn.pass == number }
   claim if succeeds { is_balanced(block, turns(context.depth), number) }
+  claim history.seen == old history.seen + seen(context.depth)
+  claim marks_due(block.restrictions, history.seen)
+    == marks_due(block.restrictions, old history.seen) + marks(context.depth)
 
   var pass = new_pass(block)
   cause = @arrange(block, history, edit pass)
@@ -156,6 +165,10 @@ fn Session.run_outer_pass(
     invariant every at in 0..block.conditions.size {
       times_done(turns(context.depth), number, at) == pass.completed().count(it => it == at)
     }
+
+    invariant history.seen == old history.seen + seen(context.depth)
+    invariant marks_due(block.restrictions, history.seen)
+      == marks_due(block.restrictions, old history.seen) + marks(context.depth)
 
     inner = context.enter(block, number, block.conditions[condition])
     Transcript.add(context.depth, :entered(number, condition))
@@ -170,6 +183,7 @@ fn Session.run_outer_pass(
 
 fn Session.run_each(edit self, blocks: [Block], order: Order, context: Context) {
   claim is_within(context.depth)
+  claim turns(context.depth - 1).is_empty() and marks(context.depth - 1).is_empty()
 
   var positions = List.filled_by(blocks.size, at => at)
   if order == :shuffled { @rng.shuffle(edit positions) }
@@ -182,6 +196,7 @@ data Run { values: List<Values>, sources: List<Source>, history: History }
 fn Session.run_trials(edit self, block: Block, stimuli: Map<Text, Stimulus>, context: Context) {
   claim is_within(context.depth)
   claim if succeeds { are_declared_passes(block, turns(context.depth)) }
+  claim marks(context.depth) == marks_due(block.restrictions, seen(context.depth))
 
   title = context.path_to(block.name)
   Transcript.add(context.depth, :began(title, block.factors))
@@ -197,6 +212,8 @@ fn Session.run_trials(edit self, block: Block, stimuli: Map<Text, Stimulus>, con
     invariant every turn in turns(context.depth) { 1 <= turn.pass <= passes }
     invariant every pass in 1..=passes { is_balanced(block, turns(context.depth), pass) }
     invariant if is_goal_met { block.goal is not none and passes >= 1 }
+    invariant run.history.seen == seen(context.depth)
+      and marks(context.depth) == marks_due(block.restrictions, seen(context.depth))
 
     passes += 1
     correct = @run_pass(block, context.depth, passes, edit run)
@@ -224,6 +241,9 @@ fn Session.run_pass(edit self, block: Block, depth: Int, number: Int, edit run: 
   claim is_within(depth)
   claim every turn in turns(depth) { turn.pass == number }
   claim if succeeds { is_balanced(block, turns(depth), number) }
+  claim run.history.seen == old run.history.seen + seen(depth)
+  claim marks_due(block.restrictions, run.history.seen)
+    == marks_due(block.restrictions, old run.history.seen) + marks(depth)
 
   var pass = new_pass(block), correct = 0
   var cause = @arrange(block, run.history, edit pass)
@@ -233,6 +253,10 @@ fn Session.run_pass(edit self, block: Block, depth: Int, number: Int, edit run: 
     invariant every at in 0..block.conditions.size {
       times_done(turns(depth), number, at) == pass.completed().count(it => it == at)
     }
+
+    invariant run.history.seen == old run.history.seen + seen(depth)
+    invariant marks_due(block.restrictions, run.history.seen)
+      == marks_due(block.restrictions, old run.history.seen) + marks(depth)
 
     trial = trial.run(edit pass, edit @staircases, run.sources, (condition, level) => {
       Subject.respond(run.values[condition], level) else fail OutOfResponses {}
@@ -282,8 +306,14 @@ fn Session.note_order(
 ) {
   claim is_within(depth)
   claim turns(depth).is_empty()
+  claim history.seen == old history.seen + [condition]
+  claim marks(depth) == breaches_due(block.restrictions, history.seen)
 
-  for at in history.add(block.restrictions, condition) {
+  broken = history.add(block.restrictions, condition)
+  for done, at in broken {
+    invariant marks(depth)
+      == broken[..done].map(it => block.restrictions[it]).map(it => Mark.breach(it.describe()))
+
     restriction = block.restrictions[at].describe()
     @breaches.increment(restriction)
     Transcript.add(depth, :breached(Breach {

@@ -2,7 +2,7 @@
 part of session
 
 // One condition of a block coming up: as a trial, or for the blocks inside.
-spec data Turn { pass: Int, condition: Int, is_spoiled: Bool }
+spec data Turn { pass: Int, condition: Size, is_spoiled: Bool }
 
 // The turns of the block that's at this depth, leaving out those of the blocks inside it.
 spec fn turns(depth: Int) -> [Turn] {
@@ -46,4 +46,38 @@ spec fn are_declared_passes(block: Block, all: [Turn]) -> Bool {
 // Nothing is told of a block that's further out.
 spec fn is_within(depth: Int) -> Bool {
   every call in Transcript.add.calls { call.args.depth >= depth }
+}
+
+// What a block's transcript says about its order: a condition came up, or a restriction was broken.
+spec type Mark = turn(Int) | breach(Text)
+
+spec fn marks(depth: Int) -> [Mark] {
+  Transcript.add.calls.flat_map(call => if call.args.depth == depth {
+    marks_in(call.args.event)
+  } else {
+    []
+  })
+}
+
+spec fn marks_in(event: Event) -> [Mark] {
+  match event {
+    :presented(shown) => [:turn(shown.trial.condition)]
+    :entered(_, condition) => [:turn(condition)]
+    :breached(breach) => [:breach(breach.restriction)]
+    :began(_, _) | :ended(_) => []
+  }
+}
+
+spec fn seen(depth: Int) -> [Size] { turns(depth).map(turn => turn.condition) }
+
+// Each condition, followed by a breach of every restriction that it breaks.
+spec fn marks_due(restrictions: [Restriction], order: [Size]) -> [Mark] {
+  last = order.last() else return []
+  marks_due(restrictions, order[..order.size - 1])
+    + [Mark.turn(last)]
+    + breaches_due(restrictions, order)
+}
+
+spec fn breaches_due(restrictions: [Restriction], order: [Size]) -> [Mark] {
+  restrictions.filter(it => ends_in_breach(it.rule, order)).map(it => Mark.breach(it.describe()))
 }
