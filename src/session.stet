@@ -1,6 +1,6 @@
 // Runs a design from its first trial to its last, and tells the transcript what happens.
 import random
-import ./conditions { Condition, Factor, Values }
+import ./conditions { Condition, Factor, Values, has_values }
 import ./design { Block, Design, Order, Stimulus, Track, stimulus_factor }
 import ./goal { Goal, Progress }
 import ./pass { Pass }
@@ -23,6 +23,7 @@ pub data Presentation {
   number: Int,
   pass: Int,
   values: Values,
+  source: Source,
   track: Text?,  // The name of the track that set the level, unless it was constant.
   trial: Trial,
 }
@@ -85,6 +86,8 @@ fn Context.path_to(self, step: Str) -> Text {
 }
 
 fn Context.values_for(self, condition: Condition) -> Values {
+  claim are_values_of(result, condition, @values)
+
   var values = @values
   for factor, value in condition.values { values[factor] = value }
   values
@@ -92,6 +95,8 @@ fn Context.values_for(self, condition: Condition) -> Values {
 
 // The context for what's inside `block`, when this condition comes up.
 fn Context.enter(self, block: Block, pass: Int, condition: Condition) -> Context {
+  claim are_values_of(result.values, condition, @values) and result.depth == @depth + 1
+
   var details = List<Text>()
   if block.passes > 1 { details.push("pass {pass}") }
   if not condition.values.is_empty() { details.push(conditions.describe(condition.values)) }
@@ -198,10 +203,32 @@ fn Session.run_trials(edit self, block: Block, stimuli: Map<Text, Stimulus>, con
   claim if succeeds { are_declared_passes(block, turns(context.depth)) }
   claim marks(context.depth) == marks_due(block.restrictions, seen(context.depth))
 
+  // Rule 1: a trial has its condition's values, and takes its level from the source that they name.
+  claim before Transcript.add(_, event) {
+    if event is :presented(shown) {
+      block.conditions.get(shown.trial.condition) is some(condition)
+        and are_values_of(shown.values, condition, context.values)
+        and is_source(shown.source, stimuli, old @tracks, shown.values)
+        and if shown.source is :constant(level) { shown.trial.level == level }
+    }
+  }
+
+  // The transcript has just what the subject was shown, and what they answered.
+  claim before Transcript.add(_, event) {
+    if event is :presented(shown) {
+      last Subject.respond(values, level) returned response
+        and identical(values, shown.values)
+        and level == shown.trial.level
+        and response == shown.trial.response
+    }
+  }
+
+  claim if succeeds { Subject.respond.calls.size == turns(context.depth).size }
+
   title = context.path_to(block.name)
   Transcript.add(context.depth, :began(title, block.factors))
   values = block.conditions.map(condition => context.values_for(condition))
-  sources = values.map(it => @source_of(stimuli[it[stimulus_factor]], it))
+  sources = values.map(it => @source_of(stimuli, it))
   tracks =
     Set.of(sources.filter_map(source => if source is :staircase(at) { some(at) } else { none }))
   earlier_reversals = tracks.map(at => (at, @staircases[at].reversals.size))
@@ -214,6 +241,7 @@ fn Session.run_trials(edit self, block: Block, stimuli: Map<Text, Stimulus>, con
     invariant if is_goal_met { block.goal is not none and passes >= 1 }
     invariant run.history.seen == seen(context.depth)
       and marks(context.depth) == marks_due(block.restrictions, seen(context.depth))
+    invariant Subject.respond.calls.size == turns(context.depth).size
 
     passes += 1
     correct = @run_pass(block, context.depth, passes, edit run)
@@ -244,6 +272,7 @@ fn Session.run_pass(edit self, block: Block, depth: Int, number: Int, edit run: 
   claim run.history.seen == old run.history.seen + seen(depth)
   claim marks_due(block.restrictions, run.history.seen)
     == marks_due(block.restrictions, old run.history.seen) + marks(depth)
+  claim if succeeds { Subject.respond.calls.size == turns(depth).size }
 
   var pass = new_pass(block), correct = 0
   var cause = @arrange(block, run.history, edit pass)
@@ -257,6 +286,7 @@ fn Session.run_pass(edit self, block: Block, depth: Int, number: Int, edit run: 
     invariant run.history.seen == old run.history.seen + seen(depth)
     invariant marks_due(block.restrictions, run.history.seen)
       == marks_due(block.restrictions, old run.history.seen) + marks(depth)
+    invariant Subject.respond.calls.size == turns(depth).size
 
     trial = trial.run(edit pass, edit @staircases, run.sources, (condition, level) => {
       Subject.respond(run.values[condition], level) else fail OutOfResponses {}
@@ -270,6 +300,7 @@ fn Session.run_pass(edit self, block: Block, depth: Int, number: Int, edit run: 
       number: @trials,
       pass: number,
       values,
+      source,
       track,
       trial,
     }))
@@ -338,12 +369,16 @@ fn Session.arrange(edit self, block: Block, history: History, edit pass: Pass) -
   if plan.is_impossible { :impossible } else { :not_found }
 }
 
-fn Session.source_of(self, stimulus: Stimulus, values: Values) -> Source {
-  match stimulus {
+fn Session.source_of(self, stimuli: Map<Text, Stimulus>, values: Values) -> Source {
+  claim is_source(result, stimuli, @tracks, values)
+
+  name = values[stimulus_factor]
+  match stimuli[name] {
     :constant(level) => :constant(level)
     :staircase(positions) => {
-      at = positions.first_where(it => conditions.matches(values, @tracks[it].values))
-        else panic("a staircase is only shown where its factors are crossed")
+      at = positions.first_where(
+        it => @tracks[it].staircase == name and conditions.matches(values, @tracks[it].values)
+      ) else panic("a staircase is only shown where its factors are crossed")
       :staircase(at)
     }
   }

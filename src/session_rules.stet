@@ -81,3 +81,31 @@ spec fn marks_due(restrictions: [Restriction], order: [Size]) -> [Mark] {
 spec fn breaches_due(restrictions: [Restriction], order: [Size]) -> [Mark] {
   restrictions.filter(it => ends_in_breach(it.rule, order)).map(it => Mark.breach(it.describe()))
 }
+
+// Whether a trial with these values is one of this track's.
+spec fn belongs_to(track: Track, values: Values) -> Bool {
+  values.get(stimulus_factor) == track.staircase and has_values(values, track.values)
+}
+
+// Whether this is where a trial with these values should get its level.
+spec fn is_source(
+  source: Source,
+  stimuli: Map<Text, Stimulus>,
+  tracks: [Track],
+  values: Values,
+) -> Bool {
+  values.get(stimulus_factor) is some(name)
+    and stimuli.get(name) is some(stimulus)
+    and match stimulus {
+      :constant(level) => source == :constant(level)
+      :staircase(_) =>
+        source is :staircase(at) and at < tracks.size and belongs_to(tracks[at], values)
+    }
+}
+
+// Whether `values` has the condition's values, and otherwise those of the enclosing blocks.
+spec fn are_values_of(values: Values, condition: Condition, outer: Values) -> Bool {
+  every factor: Text {
+    values.get(factor) == (condition.values.get(factor) else outer.get(factor))
+  }
+}
