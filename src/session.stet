@@ -7,7 +7,7 @@ import ./pass { Pass }
 import ./planner
 import ./response { Subject }
 import ./restriction { History, Restriction, ends_in_breach }
-import ./staircase { Staircase }
+import ./staircase { Answer, Staircase, has_taken }
 import ./trial { Source, Trial }
 
 part session_rules
@@ -62,6 +62,13 @@ data OutOfResponses {}
 
 // Returns the session as it stands at its end, or where the responses ran out.
 pub fn run(design: Design, take rng: random.Rng) -> Session {
+  // Rules 1, 2 and 6, from the first trial to the last: a staircase has taken in its own track's
+  // answers and no others, and its reversals are those in the transcript.
+  claim result.staircases.size == design.tracks.size
+  claim every at, track in design.tracks {
+    has_taken(Staircase(track.procedure), answers_to(at), result.staircases[at])
+  }
+
   staircases = design.tracks.map(track => Staircase(track.procedure))
   var session = Session {
     rng,
@@ -70,7 +77,10 @@ pub fn run(design: Design, take rng: random.Rng) -> Session {
     steps_cut_short: List.filled(staircases.size, 0),
   }
 
+  spec fresh = session
   for block in design.blocks {
+    invariant follows_transcript(fresh, session)
+
     session.run_block(block, Context {}) catch OutOfResponses(_) { return session }
   }
 
@@ -106,6 +116,7 @@ fn Context.enter(self, block: Block, pass: Int, condition: Condition) -> Context
 
 fn Session.run_block(edit self, block: Block, context: Context) {
   claim is_within(context.depth)
+  claim follows_transcript(old self, self)
 
   // Rule 3.
   claim if succeeds { are_declared_passes(block, turns(context.depth)) }
@@ -131,12 +142,14 @@ fn Session.run_children(
   context: Context,
 ) {
   claim is_within(context.depth)
+  claim follows_transcript(old self, self)
   claim if succeeds { are_declared_passes(block, turns(context.depth)) }
   claim marks(context.depth) == marks_due(block.restrictions, seen(context.depth))
 
   var history = History()
   for done in 0..block.passes {
     invariant is_within(context.depth)
+    invariant follows_transcript(old self, self)
     invariant every turn in turns(context.depth) { 1 <= turn.pass <= done }
     invariant every pass in 1..=done { is_balanced(block, turns(context.depth), pass) }
     invariant history.seen == seen(context.depth)
@@ -156,29 +169,24 @@ fn Session.run_outer_pass(
   edit history: History,
 ) {
   claim is_within(context.depth)
+  claim follows_transcript(old self, self)
   claim every turn in turns(context.depth) { turn.pass == number }
   claim if succeeds { is_balanced(block, turns(context.depth), number) }
-  claim history.seen == old history.seen + seen(context.depth)
-  claim marks_due(block.restrictions, history.seen)
-    == marks_due(block.restrictions, old history.seen) + marks(context.depth)
+  claim continues_order(block, context.depth, old history, history)
 
   var pass = new_pass(block)
   cause = @arrange(block, history, edit pass)
   while pass.next() is some(condition) {
     invariant is_within(context.depth)
+    invariant follows_transcript(old self, self)
     invariant every turn in turns(context.depth) { turn.pass == number }
     invariant every at in 0..block.conditions.size {
       times_done(turns(context.depth), number, at) == pass.completed().count(it => it == at)
     }
 
-    invariant history.seen == old history.seen + seen(context.depth)
-    invariant marks_due(block.restrictions, history.seen)
-      == marks_due(block.restrictions, old history.seen) + marks(context.depth)
+    invariant continues_order(block, context.depth, old history, history)
 
-    inner = context.enter(block, number, block.conditions[condition])
-    Transcript.add(context.depth, :entered(number, condition))
-    @note_order(block, context.depth, edit history, condition, inner.path, cause)
-    @run_each(children, order, inner)
+    @run_condition(block, children, order, context, number, condition, cause, edit history)
     pass.complete_next()
     @tallies[block.name].by_condition[condition].done += 1
   }
@@ -186,13 +194,41 @@ fn Session.run_outer_pass(
   @tallies[block.name].complete_passes += 1
 }
 
+// Runs all the blocks inside this one, for one of its conditions.
+fn Session.run_condition(
+  edit self,
+  block: Block,
+  children: [Block],
+  order: Order,
+  context: Context,
+  number: Int,
+  condition: Size,
+  cause: Cause,
+  edit history: History,
+) {
+  claim is_within(context.depth)
+  claim follows_transcript(old self, self)
+  claim turns(context.depth) == [Turn { pass: number, condition, is_spoiled: false }]
+  claim continues_order(block, context.depth, old history, history)
+
+  inner = context.enter(block, number, block.conditions[condition])
+  Transcript.add(context.depth, :entered(number, condition))
+  @note_order(block, context.depth, edit history, condition, inner.path, cause)
+  @run_each(children, order, inner)
+}
+
 fn Session.run_each(edit self, blocks: [Block], order: Order, context: Context) {
   claim is_within(context.depth)
+  claim follows_transcript(old self, self)
   claim turns(context.depth - 1).is_empty() and marks(context.depth - 1).is_empty()
 
   var positions = List.filled_by(blocks.size, at => at)
   if order == :shuffled { @rng.shuffle(edit positions) }
-  for at in positions { @run_block(blocks[at], context) }
+  for at in positions {
+    invariant follows_transcript(old self, self)
+
+    @run_block(blocks[at], context)
+  }
 }
 
 // One run of a block that shows trials. Both lists have an item for each condition.
@@ -200,6 +236,7 @@ data Run { values: List<Values>, sources: List<Source>, history: History }
 
 fn Session.run_trials(edit self, block: Block, stimuli: Map<Text, Stimulus>, context: Context) {
   claim is_within(context.depth)
+  claim follows_transcript(old self, self)
   claim if succeeds { are_declared_passes(block, turns(context.depth)) }
   claim marks(context.depth) == marks_due(block.restrictions, seen(context.depth))
 
@@ -236,6 +273,7 @@ fn Session.run_trials(edit self, block: Block, stimuli: Map<Text, Stimulus>, con
   var run = Run { values, sources, history: History() }, passes = 0, is_goal_met = false
   while passes < block.passes and not is_goal_met {
     invariant is_within(context.depth)
+    invariant follows_transcript(old self, self)
     invariant every turn in turns(context.depth) { 1 <= turn.pass <= passes }
     invariant every pass in 1..=passes { is_balanced(block, turns(context.depth), pass) }
     invariant if is_goal_met { block.goal is not none and passes >= 1 }
@@ -267,52 +305,82 @@ fn Session.run_trials(edit self, block: Block, stimuli: Map<Text, Stimulus>, con
 // Returns how many answers were correct.
 fn Session.run_pass(edit self, block: Block, depth: Int, number: Int, edit run: Run) -> Int {
   claim is_within(depth)
+  claim follows_transcript(old self, self)
   claim every turn in turns(depth) { turn.pass == number }
   claim if succeeds { is_balanced(block, turns(depth), number) }
-  claim run.history.seen == old run.history.seen + seen(depth)
-  claim marks_due(block.restrictions, run.history.seen)
-    == marks_due(block.restrictions, old run.history.seen) + marks(depth)
+  claim continues_order(block, depth, old run.history, run.history)
   claim if succeeds { Subject.respond.calls.size == turns(depth).size }
 
   var pass = new_pass(block), correct = 0
   var cause = @arrange(block, run.history, edit pass)
   while pass.next() is not none {
     invariant is_within(depth)
+    invariant follows_transcript(old self, self)
     invariant every turn in turns(depth) { turn.pass == number }
     invariant every at in 0..block.conditions.size {
       times_done(turns(depth), number, at) == pass.completed().count(it => it == at)
     }
 
-    invariant run.history.seen == old run.history.seen + seen(depth)
-    invariant marks_due(block.restrictions, run.history.seen)
-      == marks_due(block.restrictions, old run.history.seen) + marks(depth)
+    invariant continues_order(block, depth, old run.history, run.history)
     invariant Subject.respond.calls.size == turns(depth).size
 
-    trial = trial.run(edit pass, edit @staircases, run.sources, (condition, level) => {
-      Subject.respond(run.values[condition], level) else fail OutOfResponses {}
-    })
-
-    source = run.sources[trial.condition]
-    @count(block, source, trial)
-    track = if source is :staircase(at) { some(@tracks[at].name()) } else { none }
-    values = run.values[trial.condition]
-    Transcript.add(depth, :presented(Presentation {
-      number: @trials,
-      pass: number,
-      values,
-      source,
-      track,
-      trial,
-    }))
-
-    @note_order(block, depth, edit run.history, trial.condition, "trial {@trials}", cause)
-
+    trial = @present(block, depth, number, cause, edit run, edit pass)
     if trial.response == :correct { correct += 1 }
     if trial.response == :spoiled { cause = @arrange(block, run.history, edit pass) }
   }
 
   @tallies[block.name].complete_passes += 1
   correct
+}
+
+// Runs the next trial of a pass.
+fn Session.present(
+  edit self,
+  block: Block,
+  depth: Int,
+  number: Int,
+  cause: Cause,
+  edit run: Run,
+  edit pass: Pass,
+) -> Trial {
+  claim follows_transcript(old self, self)
+  claim is_within(depth)
+  claim continues_order(block, depth, old run.history, run.history)
+  claim if succeeds {
+    turns(depth) == [
+      Turn { pass: number, condition: result.condition, is_spoiled: result.response == :spoiled },
+    ]
+  } else {
+    turns(depth).is_empty()
+  }
+
+  claim pass.declared == old pass.declared
+  claim if succeeds {
+    pass.completed()
+      == (old pass).completed() + if result.response == :spoiled { [] } else { [result.condition] }
+  }
+
+  claim Subject.respond.calls.size == 1
+
+  trial = trial.run(edit pass, edit @staircases, run.sources, (condition, level) => {
+    Subject.respond(run.values[condition], level) else fail OutOfResponses {}
+  })
+
+  source = run.sources[trial.condition]
+  @count(block, source, trial)
+  track = if source is :staircase(at) { some(@tracks[at].name()) } else { none }
+  values = run.values[trial.condition]
+  Transcript.add(depth, :presented(Presentation {
+    number: @trials,
+    pass: number,
+    values,
+    source,
+    track,
+    trial,
+  }))
+
+  @note_order(block, depth, edit run.history, trial.condition, "trial {@trials}", cause)
+  trial
 }
 
 fn Session.count(edit self, block: Block, source: Source, trial: Trial) {
@@ -336,6 +404,7 @@ fn Session.note_order(
   cause: Cause,
 ) {
   claim is_within(depth)
+  claim every track: Int { answers_to(track).is_empty() }
   claim turns(depth).is_empty()
   claim history.seen == old history.seen + [condition]
   claim marks(depth) == breaches_due(block.restrictions, history.seen)

@@ -82,6 +82,13 @@ spec fn breaches_due(restrictions: [Restriction], order: [Size]) -> [Mark] {
   restrictions.filter(it => ends_in_breach(it.rule, order)).map(it => Mark.breach(it.describe()))
 }
 
+// The history has grown by the block's turns, and the transcript has their breaches.
+spec fn continues_order(block: Block, depth: Int, before: History, after: History) -> Bool {
+  after.seen == before.seen + seen(depth)
+    and marks_due(block.restrictions, after.seen)
+      == marks_due(block.restrictions, before.seen) + marks(depth)
+}
+
 // Whether a trial with these values is one of this track's.
 spec fn belongs_to(track: Track, values: Values) -> Bool {
   values.get(stimulus_factor) == track.staircase and has_values(values, track.values)
@@ -108,4 +115,29 @@ spec fn are_values_of(values: Values, condition: Condition, outer: Values) -> Bo
   every factor: Text {
     values.get(factor) == (condition.values.get(factor) else outer.get(factor))
   }
+}
+
+// The trials whose level came from this track, except those that were spoiled.
+spec fn answers_to(track: Int) -> [Answer] {
+  Transcript.add.calls.flat_map(call => answers_in(call.args.event, track))
+}
+
+spec fn answers_in(event: Event, track: Int) -> [Answer] {
+  if event is :presented(shown)
+      and shown.source is :staircase(at)
+      and at == track
+      and shown.trial.response != :spoiled {
+    [Answer { level: shown.trial.level, response: shown.trial.response, move: shown.trial.move }]
+  } else {
+    []
+  }
+}
+
+// Each staircase has taken in the answers that the transcript has for its own track, and no others.
+spec fn follows_transcript(before: Session, after: Session) -> Bool {
+  identical(after.tracks, before.tracks)
+    and after.staircases.size == before.staircases.size
+    and every at, staircase in after.staircases {
+      has_taken(before.staircases[at], answers_to(at), staircase)
+    }
 }

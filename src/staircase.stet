@@ -44,6 +44,9 @@ pub data Move {
   is_cut_short: Bool,  // The end of the range left no room for a whole step.
 }
 
+// A trial that wasn't spoiled, as its staircase saw it.
+pub data Answer { level: Level, response: Response, move: Move? }
+
 pub type Staircase {
   pub readonly procedure: Procedure,
   pub readonly level: Level,
@@ -51,6 +54,7 @@ pub type Staircase {
   pub readonly reversals: List<Level> = [],
   pub readonly correct_streak: Int = 0,
   pub readonly wrong_streak: Int = 0,
+  pub readonly answers: ProofOnly<List<Answer>> = proof_only([]),  // All that it has recorded.
 }
   claim @procedure.lowest <= @level <= @procedure.highest
   claim 0 <= @correct_streak < @procedure.down and 0 <= @wrong_streak < @procedure.up
@@ -58,7 +62,7 @@ pub type Staircase {
 pub fn Staircase.new(take procedure: Procedure) -> Staircase {
   claim result.level == old procedure.start and result.reversals.is_empty()
   claim result.procedure == old procedure and result.direction is none
-  claim result.correct_streak == 0 and result.wrong_streak == 0
+  claim result.correct_streak == 0 and result.wrong_streak == 0 and result.answers.is_empty()
 
   Staircase { level: procedure.start, procedure }
 }
@@ -67,6 +71,9 @@ pub fn Staircase.new(take procedure: Procedure) -> Staircase {
 pub fn Staircase.record(edit self, response: Response) -> Move? {
   claim @procedure == old @procedure
   claim if response == :spoiled { result is none and identical(self, old self) }
+  claim if response != :spoiled {
+    has_taken(old self, [Answer { level: old @level, response, move: result }], self)
+  }
 
   // It moves just when a streak is complete, and any other answer ends the streak.
   claim if response == :correct {
@@ -116,21 +123,25 @@ pub fn Staircase.record(edit self, response: Response) -> Move? {
     @reversals == old @reversals and not (result is some(move) and move.reversal is not none)
   }
 
-  match response {
-    :spoiled => none
-    :correct => {
-      @wrong_streak = 0
-      if @correct_streak + 1 == @procedure.down { return @move(:fainter) }
-      @correct_streak += 1
-      none
-    }
-    :wrong => {
-      @correct_streak = 0
-      if @wrong_streak + 1 == @procedure.up { return @move(:stronger) }
-      @wrong_streak += 1
-      none
-    }
+  if response == :spoiled { return none }
+  shown = @level
+  move = @extend_streak(response == :correct)
+  @answers = proof_only(@answers + [Answer { level: shown, response, move }])
+  move
+}
+
+fn Staircase.extend_streak(edit self, is_correct: Bool) -> Move? {
+  if is_correct {
+    @wrong_streak = 0
+    if @correct_streak + 1 == @procedure.down { return @move(:fainter) }
+    @correct_streak += 1
+  } else {
+    @correct_streak = 0
+    if @wrong_streak + 1 == @procedure.up { return @move(:stronger) }
+    @wrong_streak += 1
   }
+
+  none
 }
 
 fn Staircase.move(edit self, direction: Direction) -> Move {
@@ -195,4 +206,19 @@ spec fn is_rounded_mean(mean: Level, levels: [Level]) -> Bool {
   } else {
     -levels.size < twice_the_error <= levels.size
   }
+}
+
+// Whether a staircase took in just these answers, and kept just the reversals that they announced.
+pub spec fn has_taken(before: Staircase, answers: [Answer], after: Staircase) -> Bool {
+  after.procedure == before.procedure
+    and after.answers == before.answers + answers
+    and after.reversals == before.reversals + reversals_among(answers)
+}
+
+spec fn reversals_among(answers: [Answer]) -> [Level] {
+  answers.flat_map(answer => if answer.move is some(move) and move.reversal is not none {
+    [answer.level]
+  } else {
+    []
+  })
 }
