@@ -12,6 +12,11 @@ import ./script { Script }
 import ./session { Transcript }
 import ./summary
 
+// Rule 7: the time, the environment and the machine's random numbers can't affect a session.
+claim never uses Clock
+claim never uses Random
+claim never uses Env.get
+
 // Rehearses an experiment, and prints how the session unfolds.
 data Options {
   design: cli.File,

@@ -13,6 +13,24 @@ pub fn Printer.new() -> Printer { Printer {} }
 
 pub Printer is Transcript {
   fn add(edit self, _depth: Int, event: Event) {
+    // Rules 4 and 6: every breach has a line that names it, and so does every reversal.
+    claim if event is :breached(breach) {
+      any Console.print(line) returned _ {
+        line.contains("! {breach.culprit} breaks {breach.restriction}")
+      }
+    }
+
+    claim if event is :presented(shown) {
+      if shown.trial.move is some(move) and move.reversal is some(number) {
+        shown.track is some(track)
+          and any Console.print(line) returned _ {
+            line.contains("reversal {number} of {track} at {level.text(shown.trial.level)}")
+          }
+      } else {
+        Console.print.calls.size == 1
+      }
+    }
+
     match event {
       :began(title, factors) => {
         @columns = factors.map(column_for)
