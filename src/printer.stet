@@ -2,7 +2,7 @@
 import unicode
 import ./conditions { Factor }
 import ./level
-import ./session { Cause, Ending, Event, Presentation, Transcript }
+import ./session { Breach, Cause, Ending, Event, Presentation, Transcript }
 import ./trial { Trial }
 
 data Column { factor: Text, width: Int }
@@ -39,12 +39,7 @@ pub Printer is Transcript {
       }
       :presented(presentation) => @print_trial(presentation)
       :entered(_, _) => {}  // The titles of the blocks inside say so.
-      :breached(breach) => {
-        lead = if breach.is_trial { remark_indent } else { "\n" }
-        Console.print(
-          "{lead}! {breach.culprit} breaks {breach.restriction}: {explanation(breach.cause)}"
-        )
-      }
+      :breached(breach) => Console.print(breach_line(breach))
       :ended(ending) => Console.print(closing_line(ending))
     }
   }
@@ -65,6 +60,16 @@ fn Printer.print_trial(self, shown: Presentation) {
       "{remark_indent}reversal {number} of {track} at {at}, turning {move.direction.name}"
     )
   }
+}
+
+fn breach_line(breach: Breach) -> Text {
+  claim result.contains("! {breach.culprit} breaks {breach.restriction}")
+
+  lead = if breach.is_trial { remark_indent } else { "\n" }
+  remark = "! {breach.culprit} breaks {breach.restriction}"
+  line = "{lead}{remark}: {explanation(breach.cause)}"
+  prove appears_at(line, remark, lead.size)
+  line
 }
 
 fn outcome(trial: Trial) -> Text {
