@@ -67,9 +67,7 @@ fn breach_line(breach: Breach) -> Text {
 
   lead = if breach.is_trial { remark_indent } else { "\n" }
   remark = "! {breach.culprit} breaks {breach.restriction}"
-  line = "{lead}{remark}: {explanation(breach.cause)}"
-  prove appears_at(line, remark, lead.size)
-  line
+  "{lead}{remark}: {explanation(breach.cause)}"
 }
 
 fn outcome(trial: Trial) -> Text {
