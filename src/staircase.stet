@@ -19,7 +19,7 @@ pub fn Procedure.aim(self) -> F64 {
   var low = 0.0, high = 1.0
   for _ in 0..50 {
     chance = (low + high) / 2.0
-    if streak_rate(chance, @down) < streak_rate(1.0 - chance, @up) {
+    if log_streak_rate(chance, @down) < log_streak_rate(1.0 - chance, @up) {
       low = chance
     } else {
       high = chance
@@ -29,10 +29,11 @@ pub fn Procedure.aim(self) -> F64 {
   (low + high) / 2.0
 }
 
-// How many streaks of this length are completed for each trial, in the long run.
-fn streak_rate(chance: F64, length: Int) -> F64 {
+// How many streaks of this length are completed for each trial, in the long run. It's a logarithm,
+// since the rate of a very long streak would round to 0.
+fn log_streak_rate(chance: F64, length: Int) -> F64 {
   unbroken = chance.pow(F64(length))
-  unbroken * (1.0 - chance) / (1.0 - unbroken)
+  F64(length) * chance.ln() + ((1.0 - chance) / (1.0 - unbroken)).ln()
 }
 
 pub type Direction = fainter | stronger

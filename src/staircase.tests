@@ -76,3 +76,8 @@ test "the aims are those of Levitt's 1971 table" {
     each((1, 1, "0.500"), (2, 1, "0.707"), (3, 1, "0.794"), (4, 1, "0.841"), (1, 2, "0.293"))
   expect Procedure { ..two_down, down, up }.aim().to_fixed(3) == aim
 }
+
+test "streaks of equal length aim at a half, however long they are" {
+  length = each(2, 2000, 1 << 56)
+  expect Procedure { ..two_down, down: length, up: length }.aim().to_fixed(3) == "0.500"
+}
