@@ -1,5 +1,5 @@
 #!/bin/sh
-# Runs the built program, $PROGRAM, on the examples and on a very long session.
+# Runs the built program, $PROGRAM, on the examples, a very long session and a very deep one.
 set -eu
 examples=$(dirname "$0")/../examples
 
@@ -41,3 +41,8 @@ END
 "$PROGRAM" long.trials --observer sleepy > out
 answered=$(grep -cE '^ *[0-9]+ .* (correct|wrong)' out)
 [ "$answered" = 492000 ] || { echo "expected 492000 answered trials, but got $answered"; exit 1; }
+
+# The deepest nesting that's allowed has to fit the stack.
+{ seq 1000 | sed 's/.*/block b& {/'; echo 'show 1'; seq 1000 | sed 's/.*/}/'; } > deep.trials
+echo c | "$PROGRAM" deep.trials --responses - > out
+grep -q '^The session went as designed, in 1 trial' out
