@@ -93,10 +93,19 @@ Its chance of being correct is `guess + (1 - guess - lapse) / (1 + exp((threshol
 | `lapse 2%`, `spoil 5%` | Optional. How often it misses a plain stimulus, and how often it spoils a trial. |
 
 ## What's proved, and what's tested
-Proved, for all inputs:
-- A trial takes its level from its condition's staircase, and its response changes no other. A spoiled trial changes none, and stays in the queue. Choosing each condition's track is only tested.
-- A pass that's complete has had each condition exactly its count of times, however it was shuffled or spoiled. Working out those counts from factors, weights and copies is only tested.
-- A staircase moves just when a streak is complete, fainter for correct answers and stronger for mistakes, and stays in its range. It records every change of direction, and nothing else, as a reversal. Step sizes and the threshold's arithmetic are only tested.
-- The check on ordering names just the restrictions that the latest condition breaks. Turning a restriction's words into sets of conditions, and passing every trial to that check, are only tested.
+The proofs start from a design that has been read, and end at the *transcript*: the record of trials and breaches that the printer is given. They hold for any order and any responses, but don't say that a session finishes, or never panics.
 
-The rest is only tested: reading files, nesting, goals, the observer, the planner's choice of order, repeating a seed, and all printing. Generated sessions are compared with a plain model, and small plans with the best of all possible orders.
+| Proved | Where the proof stops, and tests take over |
+|-|-|
+| **Own staircase.** A trial that shows a staircase uses a track of that name, all of whose `per` values it has. One that shows a constant has that level. Over the whole session, a track takes in the answers to its own trials, in order, and no others. A spoiled trial moves none. | Making one track for each combination of `per` values. Handing an outer block's values to the blocks inside. |
+| **True record.** Each trial in the transcript has what the subject was shown and what they answered, and a completed block leaves none out. | Reading a script, and the model observer. |
+| **Balance.** In a completed block, at any depth, every pass has each condition exactly its count of times, not counting spoiled trials. There are as many passes as declared, unless the block has a goal. Crossing gives each combination its copies times its weights, and no other comes up. | Reading the factors, weights and copies that are crossed. Running every top-level block, and every inner block for each outer condition. When a goal is met. The balance tables. |
+| **Restrictions.** In a block at any depth, each condition that comes up is followed in the transcript by a breach of just those restrictions that it breaks, counting spoiled trials and earlier passes. A restriction covers just the conditions that its values pick out. The printer gives every breach a line that names it. | Reading a restriction's words. A breach's reason and trial number. The planner's avoiding breaches. The closing count of them, and the exit code. |
+| **Moves.** A staircase moves just when a streak is complete, fainter for correct answers and stronger for mistakes. It goes one whole step of the right size, or stops at the end of its range. | Printing the trial's row. |
+| **Reversals and thresholds.** Every change of direction, and nothing else, is a reversal. A track's reversals are those in the transcript, and the printer gives each a line with its number and level. The threshold is the correctly rounded mean of those that are left after `discard`, less the earliest if their number is odd. | The track's name in that line. The table of thresholds, with its aims and true levels. |
+
+The compiler checks that the program never reads the clock, an environment variable or the machine's random numbers. That a seed repeats its session is only tested.
+
+It's checked at run time that a staircase has a track for each trial that shows it, and that indexes and arithmetic stay in range. A failure there stops the program.
+
+The tests draw designs with nested blocks, several staircases, goals and restrictions, and run them on scripts that may run out. Every line that's printed, and the exit code, is compared with a plain model, which takes only the shuffled order from the output. Where a breach says that no order could have worked, the model tries them all, if at most 8 conditions were waiting. Small plans are compared with the best of all possible orders.
