@@ -99,7 +99,7 @@ The proofs start from a design that has been read, and end at the *transcript*: 
 |-|-|
 | **Own staircase.** A trial that shows a staircase uses a track of that name, all of whose `per` values it has. One that shows a constant has that level. Over the whole session, a track takes in the answers to its own trials, in order, and no others. A spoiled trial moves none. | Making one track for each combination of `per` values. Handing an outer block's values to the blocks inside. |
 | **True record.** Each trial in the transcript has what the subject was shown and what they answered, and a completed block leaves none out. | Reading a script, and the model observer. |
-| **Balance.** In a completed block, at any depth, every pass has each condition exactly its count of times, not counting spoiled trials. There are as many passes as declared, unless the block has a goal. Crossing gives each combination its copies times its weights, and no other comes up. | Reading the factors, weights and copies that are crossed. Running every top-level block, and every inner block for each outer condition. When a goal is met. The balance tables. |
+| **Balance.** In a completed block, at any depth, every pass has each condition exactly its count of times, not counting spoiled trials. There are as many passes as declared, unless the block has a goal. Crossing gives each combination its copies times its weights, and no other comes up. | Reading the factors, weights and copies that are crossed, and refusing a factor that is crossed twice. Running every top-level block, and every inner block for each outer condition. When a goal is met. The balance tables. |
 | **Restrictions.** In a block at any depth, each condition that comes up is followed in the transcript by a breach of just those restrictions that it breaks, counting spoiled trials and earlier passes. A restriction covers just the conditions that its values pick out. The printer gives every breach a line that names it. | Reading a restriction's words. A breach's reason and trial number. The planner's avoiding breaches. The closing count of them, and the exit code. |
 | **Moves.** A staircase moves just when a streak is complete, fainter for correct answers and stronger for mistakes. It goes one whole step of the right size, or stops at the end of its range. | Printing the trial's row. |
 | **Reversals and thresholds.** Every change of direction, and nothing else, is a reversal. A track's reversals are those in the transcript, and the printer gives each a line with its number and level. The threshold is the correctly rounded mean of those that are left after `discard`, less the earliest if their number is odd. | The track's name in that line. The table of thresholds, with its aims and true levels. |
