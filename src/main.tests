@@ -311,3 +311,16 @@ test "long staircases find the observer's true levels" with scenarios {
     ).abs() < 1.0
   }
 }
+
+test "an exception that a staircase's trials never meet doesn't hide its true level"
+    with scenarios {
+  design = """
+    factor size: small large
+    staircase dim \{; start 5; range 0 10; steps 1; down 1; }
+    block practice \{; cross size; show 9; }
+    block main \{; show dim; }
+    observer typical \{; threshold 3; threshold 6 when size=small; spread 1; guess 0%; }
+    """
+  expect lines_with(rehearsal(design, "--observer typical"), "50.0%")
+    == ["dim          50.0%          0         0  too few reversals  3"]
+}
