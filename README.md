@@ -83,7 +83,7 @@ A spoiled trial goes back into its pass: at the end if the order is fixed, and o
 The threshold is the mean level of the remaining reversals, less the earliest if their number is odd. A track carries on through all the blocks that show it.
 
 ### `observer NAME { … }`
-Its chance of being correct is `guess + (1 - guess - lapse) / (1 + exp((threshold - level) / spread))`. The summary sets each estimate beside the level at which this curve really reaches the staircase's aim, such as 70.7% for `down 2`.
+Its chance of being correct is `guess + (1 - guess - lapse) / (1 + exp((threshold - level) / spread))`. The summary sets each estimate beside the level at which this curve really reaches the staircase's aim, such as 70.7% for `down 2`, or says that this level differs between the staircase's trials.
 
 | Line | Meaning |
 |-|-|

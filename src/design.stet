@@ -20,7 +20,7 @@ pub fn Track.name(self) -> Text {
 }
 
 // The values that all of its trials have.
-pub fn Track.shared_values(self) -> Values {
+fn Track.shared_values(self) -> Values {
   var values = @values
   values[stimulus_factor] = @staircase
   values
@@ -46,3 +46,29 @@ pub type Content =
   | blocks(children: List<Block>, order: Order)
 
 pub data Design { tracks: List<Track>, blocks: List<Block>, observers: Map<Text, Observer> }
+
+// The values of each kind of trial that takes its level from this track.
+pub fn Design.trials_of(self, track: Track) -> List<Values> {
+  wanted = track.shared_values()
+  @blocks.flat_map(block => block.trials_with(wanted, Map()))
+}
+
+// The trials that contradict none of the wanted values. A staircase is only shown where its factors
+// are crossed, so those have all of a track's. `outer` has the values of the enclosing blocks.
+fn Block.trials_with(self, wanted: Values, outer: Values) -> List<Values> {
+  var found = List<Values>()
+  for condition in @conditions {
+    if condition.values.any((factor, value) => wanted.has(factor) and wanted[factor] != value) {
+      continue
+    }
+
+    var values = outer
+    for factor, value in condition.values { values[factor] = value }
+    match @content {
+      :trial(_) => found.push(values)
+      :blocks(children, _) => for child in children { found += child.trials_with(wanted, values) }
+    }
+  }
+
+  found
+}

@@ -21,29 +21,17 @@ fn Varying.at(self, values: Values) -> Level {
   @exceptions.last_where(it => conditions.matches(values, it.when))?.amount else @usual
 }
 
-// The amount on all trials that have these values, or none if it may depend on other factors.
-fn Varying.throughout(self, values: Values) -> Level? {
-  possible = @exceptions.last_where(
-    it => it.when.all((factor, value) => not values.has(factor) or values[factor] == value)
-  ) else return @usual
-  if conditions.matches(values, possible.when) { possible.amount } else { none }
-}
-
-pub type TrueLevel = at(Millionths) | varies | off_the_curve
-
-// The level at which it has this chance of being correct, on trials that have these values.
-pub fn Observer.level_for(self, values: Values, wanted: F64) -> TrueLevel {
+// The level at which it has this chance of being correct on a trial with these values, or none if
+// its curve never gets there.
+pub fn Observer.level_for(self, values: Values, wanted: F64) -> Millionths? {
   // A staircase's aim is found by bisection, so one that equals the guess rate may be a hair above
   // it.
   margin = 1e-9
   share = (wanted - chance(@guess)) / @height()
-  if not (margin < share < 1.0 - margin) { return :off_the_curve }
+  if not (margin < share < 1.0 - margin) { return none }
 
-  threshold = @threshold.throughout(values) else return :varies
-  spread = @spread.throughout(values) else return :varies
-  offset =
-    (F64(spread.units) * (share / (1.0 - share)).ln()).round().to_int() else return :off_the_curve
-  :at(threshold.checked_add(Millionths.units(offset)) else return :off_the_curve)
+  offset = try (F64(@spread.at(values).units) * (share / (1.0 - share)).ln()).round().to_int()
+  @threshold.at(values).checked_add(Millionths.units(offset))
 }
 
 fn Observer.chance_correct(self, values: Values, shown: Level) -> F64 {

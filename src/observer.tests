@@ -40,8 +40,8 @@ test "responses come at the declared rates" {
 
 test "the true level for a chance is read back off the curve" {
   large = Map.of_pairs<Text, Text>([("size", "large")])
-  expect typical.level_for(small, 0.74) == :at(20) and typical.level_for(large, 0.74) == :at(10)
-  expect typical.level_for(large, 0.86) == :at(12.197225)
-  expect typical.level_for(Map(), 0.74) == :varies
-  expect typical.level_for(small, each(0.3, 0.5, 0.98)) == :off_the_curve
+  expect typical.level_for(small, 0.74) == 20 and typical.level_for(large, 0.74) == 10
+  expect typical.level_for(large, 0.86) == 12.197225
+  expect typical.level_for(Map(), 0.74) == 10
+  expect typical.level_for(small, each(0.3, 0.5, 0.98)) is none
 }

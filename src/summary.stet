@@ -76,7 +76,7 @@ fn thresholds(design: Design, session: Session, model: Observer?) -> Text {
       "{staircase.counted_reversals().size}",
       staircase.threshold().map(threshold => level.text(threshold)) else "too few reversals",
     ]
-    if model is some(observer) { row.push(true_level(observer, track)) }
+    if model is some(observer) { row.push(true_level(observer, design, track)) }
     rows.push(row)
 
     if session.steps_cut_short[at] > 0 {
@@ -91,12 +91,12 @@ fn thresholds(design: Design, session: Session, model: Observer?) -> Text {
   )
 }
 
-fn true_level(observer: Observer, track: Track) -> Text {
-  match observer.level_for(track.shared_values(), track.procedure.aim()) {
-    :at(found) => level.text(found)
-    :varies => "varies by condition"
-    :off_the_curve => "no level gives that aim"
-  }
+fn true_level(observer: Observer, design: Design, track: Track) -> Text {
+  aim = track.procedure.aim()
+  levels = design.trials_of(track).map(values => observer.level_for(values, aim))
+  first = levels.first() else return "never shown"
+  if levels.any(it => it != first) { return "varies by condition" }
+  first.map(found => level.text(found)) else "no level gives that aim"
 }
 
 fn verdict(session: Session) -> Text {
