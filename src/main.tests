@@ -324,3 +324,7 @@ test "an exception that a staircase's trials never meet doesn't hide its true le
   expect lines_with(rehearsal(design, "--observer typical"), "50.0%")
     == ["dim          50.0%          0         0  too few reversals  3"]
 }
+
+test "a no-break space, as in text pasted from a document, separates values" with scenarios {
+  expect scripted(sides.replace("left right", "left\u{A0}right"), "c*4") == scripted(sides, "c*4")
+}
