@@ -1,5 +1,6 @@
 // The shape of a design file, with no regard to its meaning: a statement is a line of words, and
 // one that ends in `{` owns the statements up to a line with `}`.
+import unicode
 import ./conditions { Count }
 import ./level { Level, Percent }
 
@@ -60,7 +61,7 @@ pub fn split_words(line: Int, source: Str) -> List<Text> {
   }
 
   spaced = code.replace(":", " : ").replace("\{", " \{ ").replace("}", " } ")
-  spaced.words().map(word => copy word)
+  unicode.words(spaced).map(word => copy word)
 }
 
 // Splits a word such as "valid*3" into "valid" and 3. With no star, the count is 1.
