@@ -328,3 +328,10 @@ test "an exception that a staircase's trials never meet doesn't hide its true le
 test "a no-break space, as in text pasted from a document, separates values" with scenarios {
   expect scripted(sides.replace("left right", "left\u{A0}right"), "c*4") == scripted(sides, "c*4")
 }
+
+test "a comment doesn't swallow the lines of a script that ends them with CR" with scenarios {
+  expect scripted(sides, "# volunteer 7\rc c\rc c\r") == CommandResult {
+    exit_code: 2,
+    stderr: "trials: -:1: there's a line break here that isn't LF or CR LF\n",
+  }
+}
