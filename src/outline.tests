@@ -30,3 +30,18 @@ test "a star gives a count" {
     each("a*", "a*0", "a*-1", "a*2*2", "a*99999999999999999999"),
   ) fails Mistake { .. }
 }
+
+test "no kind of line break lets a comment hide the statement after it" {
+  // These are all of the breaks that Unicode makes mandatory.
+  ending = each("\n", "\r\n", "\r", "\u{B}", "\u{C}", "\u{85}", "\u{2028}", "\u{2029}")
+  text = "{each("", "show 1 ")}#{each("", " why")}{ending}repeat 3{each("", "\n", " # more")}"
+  if ending.ends_with("\n") {
+    expect read(text).last()?.keyword == "repeat"
+  } else {
+    expect read(text) fails Mistake { line: 1, .. }
+  }
+}
+
+test "a comment may have marks of direction, and end with a stray CR" {
+  expect read("show 1 # \u{200F}why\r\r\n").size == 1
+}
