@@ -27,6 +27,6 @@
 - `until 8 reversals` counts only those made since the block was last entered. Only a block that shows trials can have a goal.
 - A script that runs out stops the session, and the summary covers what was run. Responses that are left over are mentioned, and don't change the exit code.
 - A script of a model observer's responses, with the same seed, gives the same trials.
-- Any kind of space separates words, even a no-break one.
+- Any kind of space separates words, even a no-break one. Lines end with LF or CR LF, and any other break between words is refused, even in a comment.
 - Block names are unique in a design. A name is one word with none of `= * : , [ ] { } #`, and a staircase's can't begin like a number.
 - Levels have at most 12 digits before the point, and blocks nest at most 1,000 deep. Only memory limits the size of a pass.

@@ -55,6 +55,11 @@ pub fn read(text: Str) -> List<Statement> {
 
 // Splits a line at its spaces, and drops its comment. A colon or a brace is a word by itself.
 pub fn split_words(line: Int, source: Str) -> List<Text> {
+  // An editor would show a new line there, but a comment would run on through it.
+  if unicode.trim(source).chars.any(is_line_break) {
+    fail Mistake { line, message: "there's a line break here that isn't LF or CR LF" }
+  }
+
   (code, _) = source.cut('#')
   if code.chars.any(it => it != '\t' and it.is_unsafe_to_print()) {
     fail Mistake { line, message: "there's a control character in this line" }
@@ -63,6 +68,8 @@ pub fn split_words(line: Int, source: Str) -> List<Text> {
   spaced = code.replace(":", " : ").replace("\{", " \{ ").replace("}", " } ")
   unicode.words(spaced).map(word => copy word)
 }
+
+fn is_line_break(c: Char) -> Bool { c is '\n'..='\r' | '\u{85}' | '\u{2028}' | '\u{2029}' }
 
 // Splits a word such as "valid*3" into "valid" and 3. With no star, the count is 1.
 pub fn split_times(line: Int, word: Str) -> (Text, Count) {
