@@ -25,3 +25,7 @@ END
 
 images=$(seq -s ' ' 5000)
 rehearse "$images" 'at most 1 in a row of image'
+rehearse "$images" 'at most 2 in a row of image stimulus'
+rehearse "$images" 'never image=1 then image=2'
+rehearse "blank*2000 $images" 'at most 9 in a row of image'
+rehearse "blank*2000 $images" 'at most 9 in a row of image=blank'
