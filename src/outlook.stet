@@ -15,6 +15,7 @@ data Tail { kind: Size = 0, length: Int = 0 }
 type RuleOutlook {
   limit: Int?,  // This is none for a ban.
   kind_of: List<Size>,
+  commonest: List<(Size, Int)>,  // Each kind and how many it began with, from most to fewest.
   left_of_kind: List<Int>,
   left: Int,
   tail: Tail,
@@ -39,7 +40,10 @@ fn RuleOutlook.new(rule: Rule, seen: [Size], waiting: [Size]) -> RuleOutlook {
   var left_of_kind = List.filled(max(kind_of.max() else 0, both) + 1, 0)
   for condition in waiting { left_of_kind[kind_of[condition]] += 1 }
   tail = if seen.last() is some(last) { Tail { kind: kind_of[last], length } } else { Tail {} }
-  RuleOutlook { limit, kind_of, left_of_kind, left: waiting.size, tail }
+  commonest = List
+    .filled_by(left_of_kind.size, kind => (Size(kind), left_of_kind[kind]))
+    .sorted_by(((_, count)) => -count)
+  RuleOutlook { limit, kind_of, commonest, left_of_kind, left: waiting.size, tail }
 }
 
 // Returns whether the condition breaks the rule.
@@ -56,14 +60,16 @@ fn RuleOutlook.place(edit self, condition: Size) -> Bool {
 // The fewest breaches that any order of what's left has, taking this rule alone.
 fn RuleOutlook.unavoidable(self) -> Int {
   if @limit is some(limit) {
-    // The others split a kind into stretches of `limit`, and the first may be partly used up.
-    for kind in 1..@left_of_kind.size {
+    // Only a kind that's most of what's left can be short of room, so there's no second one.
+    for (kind, at_first) in @commonest {
+      if 2 * at_first <= @left { break }
+      if kind == 0 { continue }
+
+      // The others split a kind into stretches of `limit`, and the first may be partly used up.
       own = @left_of_kind[kind]
       used = if kind == @tail.kind { min(@tail.length, limit) } else { 0 }
       if own + used <= limit { continue }
       room = limit * (@left - own + 1) - used
-
-      // Only a kind that's most of what's left can be short of room, so there's no second one.
       if own > room { return own - room }
     }
 
