@@ -85,3 +85,15 @@ test "with no restrictions, every order is about as likely" {
   for _ in 0..6000 { counts.increment(plan([], [], [0, 1, 2], edit rng).order) }
   expect counts.size == 6 and counts.all((_, count) => 900 < count < 1100)
 }
+
+// Of all the orders of 40 valid and 20 invalid cues that keep the invalid ones apart, 20 in 41 end
+// with an invalid one, and as many begin with one.
+test "a restriction doesn't push the trials that it's about to the end of the pass" {
+  apart = restricted([:ban([false, true], [false, true])])
+  waiting = List.filled_by(60, at => Size(Int(at >= 40)))
+  var rng = random.new(1)
+  var orders = List<List<Size>>()
+  for _ in 0..200 { orders.push(plan(apart, [], waiting, edit rng).order) }
+  expect 75 < orders.count(order => order.last() == 1) < 120
+  expect 75 < orders.count(order => order.first() == 1) < 120
+}
