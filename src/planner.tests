@@ -97,3 +97,49 @@ test "a restriction doesn't push the trials that it's about to the end of the pa
   expect 75 < orders.count(order => order.last() == 1) < 120
   expect 75 < orders.count(order => order.first() == 1) < 120
 }
+
+// Every different order of these conditions.
+fn orders_of(left: [Size]) -> List<List<Size>> {
+  if left.is_empty() { return [[]] }
+  Set.of(left).keys().flat_map(condition => {
+    var rest = copy left
+    _ = rest.remove(left.find(condition) else panic("it came from there"))
+    orders_of(rest).map(order => [condition] + order)
+  })
+}
+
+fn share_with(orders: [List<Size>], at: Int, condition: Size) -> F64 {
+  F64(orders.count(order => order[at] == condition)) / F64(orders.size)
+}
+
+test "each place has each condition as often as it does among all the orders that are allowed" {
+  apart = Rule.ban([false, false, true], [false, false, true])
+  not_after = Rule.ban([true, false, false], [false, true, false])
+  short_runs = Rule.run(2, [0, 1, 1])
+  no_repeats = Rule.run(1, [0, 1, 2])
+  restrictions = restricted(
+    each(
+      [apart][..],
+      [not_after],
+      [short_runs],
+      [no_repeats],
+      [apart, not_after],
+      [apart, short_runs],
+    )
+  )
+  waiting = each([0, 0, 0, 1, 1, 2, 2, 2][..], [0, 0, 0, 0, 1, 2, 2]).map(it => Size(it))
+  seen = List.filled(each(0, 1), Size(2))
+  allowed = orders_of(waiting).filter(order => breaches_in(restrictions, seen, order) == 0)
+
+  var rng = random.new(1), planned = List<List<Size>>()
+  for _ in 0..400 {
+    planned.push(plan(restrictions, seen, waiting, edit rng).order)
+  }
+
+  // The margin is four standard errors.
+  for at in 0..waiting.size {
+    for condition in 0..3 {
+      expect (share_with(planned, at, condition) - share_with(allowed, at, condition)).abs() < 0.1
+    }
+  }
+}
