@@ -54,7 +54,28 @@ fn RuleOutlook.place(edit self, condition: Size) -> Bool {
   @left -= 1
   @tail = Tail { kind, length: if kind == before.kind { before.length + 1 } else { 1 } }
   if @limit is some(limit) { return kind != 0 and @tail.length > limit }
-  before.kind >= only_first and (kind == only_second or kind == both)
+  is_banned(before.kind, kind)
+}
+
+fn is_banned(before: Size, kind: Size) -> Bool {
+  before >= only_first and (kind == only_second or kind == both)
+}
+
+// How many of `order[cut..end]` break the rule together with something that's before the cut.
+fn RuleOutlook.breaches_across(self, order: [Size], cut: Int, end: Int) -> Int {
+  if cut == end { return 0 }
+
+  kind = @kind_of[order[cut]]
+  limit = @limit
+    else return Int(is_banned(if cut == 0 { @tail.kind } else { @kind_of[order[cut - 1]] }, kind))
+
+  if kind == 0 { return 0 }
+
+  var from = cut, to = cut
+  while from > max(cut - limit, 0) and @kind_of[order[from - 1]] == kind { from -= 1 }
+  while to < min(cut + limit, end) and @kind_of[order[to]] == kind { to += 1 }
+  carried = if from == 0 and kind == @tail.kind { @tail.length } else { 0 }
+  max(min(carried + cut - from, limit) + to - cut - limit, 0)
 }
 
 // The fewest breaches that any order of what's left has, taking this rule alone.
@@ -112,5 +133,17 @@ pub fn Outlook.unavoidable(self) -> Int { @rules.sum(rule => rule.unavoidable())
 pub fn Outlook.forecast(edit self, condition: Size) -> Int {
   var breaches = 0
   for edit rule in @rules { breaches += rule.forecast(condition) }
+  breaches
+}
+
+// If `order` came next, how many of its breaches would span one of these cuts, which are ascending.
+// No others change when the pieces between the cuts are rearranged.
+pub fn Outlook.breaches_across(self, order: [Size], cuts: [Int]) -> Int {
+  var breaches = 0
+  for at, cut in cuts {
+    end = cuts.get(at + 1) else order.size
+    for rule in @rules { breaches += rule.breaches_across(order, cut, end) }
+  }
+
   breaches
 }

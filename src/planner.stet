@@ -5,6 +5,7 @@
 import random
 import ./outlook { Outlook }
 import ./restriction { Restriction }
+import ./stir { stir }
 
 pub data Plan {
   order: List<Size>,
@@ -39,11 +40,17 @@ pub fn plan(
     length = if length < waiting.size { length * 2 } else { 4 }
   }
 
+  // Drawing in turn leaves whatever is hard to place for the end, where it would be predictable.
+  if not restrictions.is_empty() { _ = stir(edit best, stirs_for(best.size), start, edit rng) }
+
   Plan { order: best, is_impossible: unavoidable > 0 }
 }
 
 // A count and not a time limit, so that a seed gives the same session on every machine.
 fn attempts_for(size: Size) -> Int { (100_000 / (size + 1)).clamp(30, 1000) }
+
+// Every spoiled trial has the rest planned again, so a pass of many thousands gets fewer for each.
+fn stirs_for(size: Size) -> Int { min(40 * size, 10_000) }
 
 // Keeps the first `kept` conditions, and draws the rest anew. Returns the breaches in the whole.
 // About `blind_draws` of them ignore the restrictions: where those conflict, the best order may

@@ -143,3 +143,20 @@ test "each place has each condition as often as it does among all the orders tha
     }
   }
 }
+
+test "stirring counts just the breaches that it saves, and adds none" (
+  rules: List<SmallRule>,
+  before: List<OneOfFour>,
+  left: List<OneOfFour>,
+  seed: u8,
+) {
+  restrictions = restricted(rules.map(rule => rule.rule()))
+  seen = before.map(it => Size(it))
+  var order = left.map(it => Size(it)), rng = random.new(seed)
+  start = Outlook(restrictions, seen, order)
+  for _ in 0..20 {
+    breaches = breaches_in(restrictions, seen, order)
+    saved = stir(edit order, 1, start, edit rng)
+    expect saved >= 0 and breaches_in(restrictions, seen, order) == breaches - saved
+  }
+}
