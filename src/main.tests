@@ -335,3 +335,13 @@ test "a comment doesn't swallow the lines of a script that ends them with CR" wi
     stderr: "trials: -:1: there's a line break here that isn't LF or CR LF\n",
   }
 }
+
+test "alternating eyes and keeping catch trials apart are met together" with scenarios {
+  design = """
+    factor eye: left right; factor kind: test catch
+    block b \{; cross eye kind; show 1; copies 8
+      at most 1 in a row of eye; never kind=catch then kind=catch
+    }
+    """
+  expect rehearsal(design, "--responses - --seed {each(1..=10)}", "c*32").exit_code == 0
+}
