@@ -160,3 +160,48 @@ test "stirring counts just the breaches that it saves, and adds none" (
     expect saved >= 0 and breaches_in(restrictions, seen, order) == breaches - saved
   }
 }
+
+// Searches all the orders, given how many of each condition are left. It needs just the last two
+// that were placed, since no rule in the test below looks further back.
+fn can_meet(
+  restrictions: [Restriction],
+  latest: [Size],
+  left: [Int],
+  edit dead_ends: Set<(List<Size>, List<Int>)>,
+) -> Bool {
+  if left.sum() == 0 { return true }
+  if dead_ends.has((copy latest, copy left)) { return false }
+
+  for next, count in left {
+    if count == 0 or breaches_in(restrictions, latest, [next]) > 0 { continue }
+    var rest = copy left
+    rest[next] -= 1
+    if can_meet(restrictions, latest.last_items(1) + [next], rest, edit dead_ends) { return true }
+  }
+
+  dead_ends.add((copy latest, copy left))
+  false
+}
+
+// The runs and bans of single factors and values, where two factors of two values are crossed.
+fn simple_rules() -> List<Rule> {
+  var rules = List<Rule>(), values = List<List<Bool>>()
+  for stride in [1, 2] {
+    groups = List.filled_by(4, at => some(Size(at / stride % 2)))
+    rules += [Rule.run(1, groups), :run(2, groups)]
+    values += [groups.map(it => it == 0), groups.map(it => it == 1)]
+  }
+
+  rules + values.flat_map(first => values.map(second => Rule.ban(first, second)))
+}
+
+test "any two simple restrictions on 32 trials are met, unless a full search can't meet them" {
+  rules = simple_rules()
+  second = each(1..rules.size)
+  restrictions = restricted([rules[each(0..second)], rules[second]])
+  var rng = random.new(1), dead_ends = Set<(List<Size>, List<Int>)>()
+  planned = plan(restrictions, [], List.filled_by(32, at => Size(at % 4)), edit rng)
+  if breaches_in(restrictions, [], planned.order) > 0 {
+    expect not can_meet(restrictions, [], [8, 8, 8, 8], edit dead_ends)
+  }
+}
