@@ -40,6 +40,12 @@ pub fn plan(
     length = if length < waiting.size { length * 2 } else { 4 }
   }
 
+  // Stirring can mend a tight order a little at a time, where drawing it again rarely does.
+  for _ in 0..mending_rounds_for(best.size) {
+    if fewest == unavoidable { break }
+    fewest -= stir(edit best, stirs_per_round, start, edit rng)
+  }
+
   // Drawing in turn leaves whatever is hard to place for the end, where it would be predictable.
   if not restrictions.is_empty() { _ = stir(edit best, stirs_for(best.size), start, edit rng) }
 
@@ -51,6 +57,11 @@ fn attempts_for(size: Size) -> Int { (100_000 / (size + 1)).clamp(30, 1000) }
 
 // Every spoiled trial has the rest planned again, so a pass of many thousands gets fewer for each.
 fn stirs_for(size: Size) -> Int { min(40 * size, 10_000) }
+
+// An order has about size^3 rotations, and in a tight one just a few of them may help.
+fn mending_rounds_for(size: Size) -> Int { min(size, 30).pow(3) / 100 }
+
+const stirs_per_round = 1000
 
 // Keeps the first `kept` conditions, and draws the rest anew. Returns the breaches in the whole.
 // About `blind_draws` of them ignore the restrictions: where those conflict, the best order may

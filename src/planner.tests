@@ -196,6 +196,7 @@ fn simple_rules() -> List<Rule> {
 }
 
 test "any two simple restrictions on 32 trials are met, unless a full search can't meet them" {
+  set_time_limit(120s)
   rules = simple_rules()
   second = each(1..rules.size)
   restrictions = restricted([rules[each(0..second)], rules[second]])
