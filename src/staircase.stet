@@ -1,5 +1,5 @@
 // One up-down staircase, which closes in on the level that an observer can just see.
-import ./level { Level }
+import ./level { Level, Millionths }
 import ./response { Response }
 
 pub type Step = Level where it > 0
@@ -59,6 +59,29 @@ pub type Staircase {
 }
   claim @procedure.lowest <= @level <= @procedure.highest
   claim 0 <= @correct_streak < @procedure.down and 0 <= @wrong_streak < @procedure.up
+
+  // Only its answers change it, so nothing can reset it or nudge it between trials.
+  claim @level == level_after(@procedure.start, @answers)
+    and @direction == direction_after(@answers)
+  claim @correct_streak == streak_of(:correct, @answers)
+    and @wrong_streak == streak_of(:wrong, @answers)
+
+spec fn level_after(start: Level, answers: [Answer]) -> Level {
+  last = answers.last() else return start
+  last.move?.to else level_after(start, answers[..answers.size - 1])
+}
+
+spec fn direction_after(answers: [Answer]) -> Direction? {
+  last = answers.last() else return none
+  last.move?.direction else direction_after(answers[..answers.size - 1])
+}
+
+// How many of the latest answers are this response, and haven't yet made a move.
+spec fn streak_of(response: Response, answers: [Answer]) -> Int {
+  last = answers.last() else return 0
+  if last.response != response or last.move is not none { return 0 }
+  streak_of(response, answers[..answers.size - 1]) + 1
+}
 
 pub fn Staircase.new(take procedure: Procedure) -> Staircase {
   claim result.level == old procedure.start and result.reversals.is_empty()
@@ -125,42 +148,37 @@ pub fn Staircase.record(edit self, response: Response) -> Move? {
   }
 
   if response == :spoiled { return none }
+
   shown = @level
-  move = @extend_streak(response == :correct)
+  @correct_streak = if response == :correct { @correct_streak + 1 } else { 0 }
+  @wrong_streak = if response == :wrong { @wrong_streak + 1 } else { 0 }
+
+  var move: Move? = none
+  if @correct_streak == @procedure.down or @wrong_streak == @procedure.up {
+    direction: Direction = if response == :correct { :fainter } else { :stronger }
+    is_reversal = @direction is some(last) and last != direction
+    if is_reversal { @reversals.push(shown) }
+
+    wanted = @procedure.step_from(shown, direction, @reversals.size)
+    @level = wanted.clamp(@procedure.lowest, @procedure.highest)
+    @direction = direction
+    @correct_streak = 0
+    @wrong_streak = 0
+    reversal = if is_reversal { some(@reversals.size) } else { none }
+    move = Move { direction, to: @level, reversal, is_cut_short: @level != wanted }
+  }
+
   @answers = proof_only(@answers + [Answer { level: shown, response, move }])
   move
 }
 
-fn Staircase.extend_streak(edit self, is_correct: Bool) -> Move? {
-  if is_correct {
-    @wrong_streak = 0
-    if @correct_streak + 1 == @procedure.down { return @move(:fainter) }
-    @correct_streak += 1
-  } else {
-    @correct_streak = 0
-    if @wrong_streak + 1 == @procedure.up { return @move(:stronger) }
-    @wrong_streak += 1
+// Where a whole step leads after this many reversals, which may be outside the range.
+fn Procedure.step_from(self, from: Level, direction: Direction, reversals: Size) -> Millionths {
+  step = @steps[min(reversals, @steps.size - 1)]
+  match direction {
+    :fainter => from - step
+    :stronger => from + step
   }
-
-  none
-}
-
-fn Staircase.move(edit self, direction: Direction) -> Move {
-  is_reversal = @direction is some(last) and last != direction
-  if is_reversal { @reversals.push(@level) }
-
-  step = @procedure.steps[min(@reversals.size, @procedure.steps.size - 1)]
-  wanted = match direction {
-    :fainter => @level - step
-    :stronger => @level + step
-  }
-
-  @level = wanted.clamp(@procedure.lowest, @procedure.highest)
-  @direction = direction
-  @correct_streak = 0
-  @wrong_streak = 0
-  reversal = if is_reversal { some(@reversals.size) } else { none }
-  Move { direction, to: @level, reversal, is_cut_short: @level != wanted }
 }
 
 // The reversals that the estimate rests on. There's an even number of them, since one more peak
