@@ -2,8 +2,12 @@
 
 ## Open questions about the spec
 - **When does an interleaved staircase stop?** Dropping a finished one would unbalance its block. So blocks stop and staircases don't: a block ends only between passes, and until then every staircase in it keeps moving.
-- **Does a spoiled trial count for ordering restrictions?** Here it does, since the volunteer saw it. It doesn't count for balance. So one that's spoiled late in a pass can force a breach, which is reported like any other.
+- **Does a spoiled trial count for ordering restrictions?** Here it does, since the volunteer saw it. It doesn't count for balance. So one that's spoiled late in a pass can force a breach, which is reported like any other. That makes about one seed in six exit with 1 for examples/contrast.trials.
 - **Which gives way when balance and a restriction conflict?** The restriction does. The session goes on, and each trial that breaks it is reported.
+- **Should a pass be planned with the next in mind?** It isn't, so its ending can force a breach that another ending would have avoided. With `valid*4 invalid`, `repeat 2` and `at most 3 in a row of cue`, a third of seeds do. Looking ahead would avoid that, but would limit how a pass may end, even when a goal makes it the last.
+- **Should a restriction hold from one run of an inner block to the next?** It starts afresh, as if the volunteer had a break. So `at most 1 in a row of side` allows a left trial to end one run and another to begin the next, and reports nothing. The alternative is to carry it over when no other block came between.
+- **Has a session gone as designed if a staircase has no threshold?** Here it has, and the exit code is 0, even if the staircase was never shown or kept running into the end of its range. The table of thresholds says so. The alternative is to exit with 1.
+- **Should a huge pass be refused?** There's no limit, so a slip such as `copies 9999999999` uses up the memory, at about 22 bytes a trial, in place of being reported at its line.
 
 ## Rules that must always hold
 1. A response moves only the staircase that produced its trial.

@@ -41,7 +41,7 @@ The session went as designed, in 7 trials.
 
 A script is the words `correct`, `wrong` and `spoiled` (or `c`, `w` and `s`), one for each trial, and `correct*5` is five. The seed is 1 unless you give another.
 
-The exit code is 0 if the session went as designed. It's 1 if a restriction was broken, a block missed its goal or the script ran out, and 2 if the command line or a file is wrong.
+The exit code is 0 if the session went as designed. It's 1 if a restriction was broken, a block missed its goal or the script ran out, and 2 if the command line or a file is wrong. It's 101 if the output couldn't be written.
 
 ## The language
 Each statement has a line of its own, and `#` starts a comment. Top-level blocks run in the order written. [examples/contrast.trials](examples/contrast.trials) is a whole experiment.
@@ -67,7 +67,7 @@ One *pass* through a block has every combination of what it crosses and what it 
 | `at most 2 in a row of side` | Limits runs with the same side. `of side size` is about runs alike in both, and `of cue=invalid` about just that value. |
 | `never cue=invalid then size=small` | Bans one kind of trial straight after another. Each half may list several values. |
 
-A spoiled trial goes back into its pass: at the end if the order is fixed, and otherwise the rest is shuffled again. If the restrictions can't be met, the pass stays balanced, and each trial that breaks one is marked with `!` and the reason.
+A spoiled trial goes back into its pass: at the end if the order is fixed, and otherwise the rest is shuffled again. If no order is found that meets the restrictions, the pass stays balanced, and each trial that breaks one is marked with `!` and the reason. A restriction holds across its block's passes, but starts afresh each time an outer block enters that block.
 
 ### `staircase NAME { … }`
 | Line | Meaning |
@@ -97,10 +97,10 @@ The proofs start from a design that has been read, and end at the *transcript*: 
 
 | Proved | Where the proof stops, and tests take over |
 |-|-|
-| **Own staircase.** A trial that shows a staircase uses a track of that name, all of whose `per` values it has. One that shows a constant has that level. Over the whole session, a track takes in the answers to its own trials, in order, and no others. A spoiled trial moves none. | Making one track for each combination of `per` values. Handing an outer block's values to the blocks inside. |
+| **Own staircase.** A trial that shows a staircase uses a track of that name, all of whose `per` values it has. One that shows a constant has that level. Over the whole session, a track takes in the answers to its own trials, in order, and no others. Nothing else changes its level, direction or streaks, so a spoiled trial moves none. | Making one track for each combination of `per` values. Handing an outer block's values to the blocks inside. |
 | **True record.** Each trial in the transcript has what the subject was shown and what they answered, and a completed block leaves none out. | Reading a script, and the model observer. |
 | **Balance.** In a completed block, at any depth, every pass has each condition exactly its count of times, not counting spoiled trials. There are as many passes as declared, unless the block has a goal. Crossing gives each combination its copies times its weights, and no other comes up. | Reading the factors, weights and copies that are crossed, and refusing a factor that is crossed twice. Running every top-level block, and every inner block for each outer condition. When a goal is met. The balance tables. |
-| **Restrictions.** In a block at any depth, each condition that comes up is followed in the transcript by a breach of just those restrictions that it breaks, counting spoiled trials and earlier passes. A restriction covers just the conditions that its values pick out. The printer gives every breach a line that names it. | Reading a restriction's words. A breach's reason and trial number. The planner's avoiding breaches. The closing count of them, and the exit code. |
+| **Restrictions.** In a block at any depth, each condition that comes up is followed in the transcript by a breach of just those restrictions that it breaks, counting spoiled trials and earlier passes since the block was entered. A restriction covers just the conditions that its values pick out. The printer gives every breach a line that names it. | Reading a restriction's words. A breach's reason and trial number. That the shuffle is fair and avoids breaches. The closing count of breaches, and the exit code. |
 | **Moves.** A staircase moves just when a streak is complete, fainter for correct answers and stronger for mistakes. It goes one whole step of the right size, or stops at the end of its range. | Printing the trial's row. |
 | **Reversals and thresholds.** Every change of direction, and nothing else, is a reversal. A track's reversals are those in the transcript, and the printer gives each a line with its number and level. The threshold is the correctly rounded mean of those that are left after `discard`, less the earliest if their number is odd. | The track's name in that line. The table of thresholds, with its aims and true levels. |
 
@@ -108,4 +108,4 @@ The compiler checks that the program never reads the clock, an environment varia
 
 It's checked at run time that a staircase has a track for each trial that shows it, and that indexes and arithmetic stay in range. A failure there stops the program.
 
-The tests draw designs with nested blocks, several staircases, goals and restrictions, and run them on scripts that may run out. Every line that's printed, and the exit code, is compared with a plain model, which takes only the shuffled order from the output. Where a breach says that no order could have worked, the model tries them all, if at most 8 conditions were waiting. Small plans are compared with the best of all possible orders.
+The tests draw designs with nested blocks, several staircases, goals and restrictions, and run them on scripts that may run out. Every line that's printed, and the exit code, is compared with a plain model, which takes only the shuffled order from the output. Where a breach says that no order could have worked, the model tries them all, if at most 8 conditions were waiting. Small plans are compared with all possible orders, for their breaches and for where each condition falls, and plans of 32 trials with a full search. True levels are compared with the observer's curve on each trial of a drawn design.
