@@ -21,7 +21,7 @@
 ## Other rules
 - A restriction can name only what its own block crosses or shows. It holds across that block's passes, and starts afresh each time an outer block enters it.
 - Each pass is planned given the trials before it, without looking ahead to later passes.
-- A lone restriction is met whenever the rest of the pass allows. For several that are very tight together the search is bounded, and in a long pass may miss an order that exists. A breach's reason says whether there was no such order, or none was found.
+- A lone restriction is met whenever the rest of the pass allows. For several that are very tight together the search is bounded, and may miss an order that exists, mostly in a long pass. A breach's reason says whether there was no such order, or none was found.
 - A restricted pass is shuffled so that the orders that it allows are about equally likely. It's less even where several restrictions leave few orders, or a pass has thousands of trials.
 - In a run that's too long, each trial past the limit is one breach.
 - With `order fixed`, copies are dealt out in rounds (ABAB), and restrictions are reported but never reorder anything.
