@@ -54,15 +54,47 @@ fn breaks(restriction: Restriction, seen: [Words]) -> Bool {
 // Where a pass stood when its order was last chosen: at its start, or after a spoiled trial.
 data Planned { seen: List<Words>, waiting: List<Words> }
 
-// Tries every order of what's waiting. No restriction that's drawn looks back past three
-// conditions.
-fn can_meet(restrictions: [Restriction], planned: Planned) -> Bool {
-  planned.waiting.is_empty() or Set.of(planned.waiting).any(next => {
-    var rest = Planned { seen: planned.seen.last_items(3) + [next], waiting: planned.waiting }
-    _ = rest.waiting.remove(planned.waiting.find(next) else panic("it came from there"))
-    not restrictions.any(it => breaks(it, rest.seen)) and can_meet(restrictions, rest)
-  })
+// Whether some order of what's waiting, and then of `later` whole passes, meets every restriction.
+fn can_meet(block: Block, planned: Planned, later: Int) -> Bool {
+  var dead_ends = Set<(Planned, Int)>()
+  search(block, planned, later, edit dead_ends)
 }
+
+// Tries every order. No restriction that's drawn looks back past three conditions.
+fn search(block: Block, from: Planned, later: Int, edit dead_ends: Set<(Planned, Int)>) -> Bool {
+  if from.waiting.is_empty() {
+    return later == 0
+      or search(block, Planned { seen: from.seen, waiting: deal(block) }, later - 1, edit dead_ends)
+  }
+
+  if dead_ends.has((from, later)) { return false }
+
+  for next in Set.of(from.waiting) {
+    var rest = Planned { seen: from.seen.last_items(3) + [next], waiting: from.waiting }
+    if block.restrictions.any(it => breaks(it, rest.seen)) { continue }
+    _ = rest.waiting.remove(from.waiting.find(next) else panic("it came from there"))
+    if search(block, rest, later, edit dead_ends) { return true }
+  }
+
+  dead_ends.add((from, later))
+  false
+}
+
+// What has come up since the pass was planned leaves as many passes able to meet a lone restriction
+// as there were then.
+fn check_look_ahead(block: Block, pass: Int, planned: Planned, now: Planned) {
+  if block.is_fixed or block.restrictions.size != 1 or deal(block).size > most_to_search { return }
+
+  for later in 1..=block.passes - pass {
+    if not can_meet(block, now, later) {
+      expect not can_meet(block, planned, later)
+      return
+    }
+  }
+}
+
+// A longer pass has too many orders to try.
+const most_to_search = 8
 
 fn check_reason(block: Block, planned: Planned, reason: Str) {
   if block.is_fixed {
@@ -71,9 +103,7 @@ fn check_reason(block: Block, planned: Planned, reason: Str) {
     expect block.restrictions.size > 1
   } else {
     expect reason == "no order of the rest of the pass could meet every restriction"
-
-    // A longer pass has too many orders to try.
-    if planned.waiting.size <= 8 { expect not can_meet(block.restrictions, planned) }
+    if planned.waiting.size <= most_to_search { expect not can_meet(block, planned, 0) }
   }
 }
 
@@ -217,6 +247,7 @@ fn Model.outer_block(edit self, block: Block, lead: Str, outer: Words) {
       @answers.get_or_insert((block.name, words), []).push(:correct)
     }
 
+    check_look_ahead(block, pass, planned, Planned { seen, waiting })
     @complete_passes.increment(block.name)
   }
 }
@@ -244,11 +275,13 @@ fn Model.trial_block(edit self, block: Block, lead: Str, outer: Words) {
       @answers.get_or_insert((block.name, words), []).push(answer)
       if answer == :correct { correct += 1 }
       if answer == :spoiled {
+        check_look_ahead(block, pass, planned, Planned { seen, waiting })
         waiting.push(words)
         planned = Planned { seen, waiting }
       }
     }
 
+    check_look_ahead(block, pass, planned, Planned { seen, waiting })
     @complete_passes.increment(block.name)
     is_met = match block.goal {
       none => false
@@ -413,6 +446,11 @@ test "a session of any shape agrees with a plain model" (seed: u64) with scenari
 test "the first 150 shapes agree with it on every run" with scenarios {
   seed = u64(each(0..150))
   check_session(sketch.draw(seed), draw_script(seed), seed)
+}
+
+test "a block with one restriction on a lopsided factor agrees with it" with scenarios {
+  seed = u64(each(0..200))
+  check_session(sketch.draw_lopsided(seed), draw_script(seed), seed)
 }
 
 type Few = Int where 1 <= it <= 3

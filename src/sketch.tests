@@ -58,6 +58,43 @@ pub fn draw(seed: u64) -> Sketch {
   Sketch { text: pen.lines.join("\n"), staircases: pen.staircases, blocks }
 }
 
+// A shuffled block with one restriction, on a factor whose first value is most of a pass. That's
+// where the end of one pass can leave too little room in the next.
+pub fn draw_lopsided(seed: u64) -> Sketch {
+  var pen = Pen { rng: random.new(seed) }
+  pen.staircase("dim")
+  rare = ["invalid", "neutral"].first_items(pen.rng.between(1, 2))
+  weight = rare.size + pen.rng.between(1, 4)
+  pen.lines.push("factor cue: valid*{weight} {rare.join(" ")}")
+  cue = Factor { name: "cue", choices: [("cue=valid", weight)] + rare.map(it => ("cue={it}", 1)) }
+
+  passes = pen.rng.between(2, 5)
+  pen.lines += ["block cues \{", "cross cue", "repeat {passes}"]
+  restrictions = [pen.restriction([cue])]
+  var factors: List<Factor> = [cue], children = List<Block>()
+  if pen.rng.chance(0.25) {
+    children.push(pen.block([cue], 0))
+  } else {
+    pen.lines.push("show dim")
+    factors.push(Factor { name: "stimulus", choices: [("stimulus=dim", 1)] })
+  }
+
+  pen.lines.push("}")
+  block = Block {
+    name: "cues",
+    factors,
+    copies: 1,
+    passes,
+    goal: none,
+    is_fixed: false,
+    restrictions,
+    children,
+    shuffles_children: false,
+  }
+
+  Sketch { text: pen.lines.join("\n"), staircases: pen.staircases, blocks: [block] }
+}
+
 // Some of the items, in any order.
 fn Pen.some_of<T: Copy>(edit self, items: [T], fewest: Int, most: Int) -> List<T> {
   var shuffled = copy items
