@@ -4,7 +4,6 @@
 - **When does an interleaved staircase stop?** Dropping a finished one would unbalance its block. So blocks stop and staircases don't: a block ends only between passes, and until then every staircase in it keeps moving.
 - **Does a spoiled trial count for ordering restrictions?** Here it does, since the volunteer saw it. It doesn't count for balance. So one that's spoiled late in a pass can force a breach, which is reported like any other. That makes about one seed in six exit with 1 for examples/contrast.trials.
 - **Which gives way when balance and a restriction conflict?** The restriction does. The session goes on, and each trial that breaks it is reported.
-- **Should a pass be planned with the next in mind?** It isn't, so its ending can force a breach that another ending would have avoided. With `valid*4 invalid`, `repeat 2` and `at most 3 in a row of cue`, a third of seeds do. Looking ahead would avoid that, but would limit how a pass may end, even when a goal makes it the last.
 - **Should a restriction hold from one run of an inner block to the next?** It starts afresh, as if the volunteer had a break. So `at most 1 in a row of side` allows a left trial to end one run and another to begin the next, and reports nothing. The alternative is to carry it over when no other block came between.
 - **Has a session gone as designed if a staircase has no threshold?** Here it has, and the exit code is 0, even if the staircase was never shown or kept running into the end of its range. The table of thresholds says so. The alternative is to exit with 1.
 - **Should a huge pass be refused?** There's no limit, so a slip such as `copies 9999999999` uses up the memory, at about 22 bytes a trial, in place of being reported at its line.
@@ -17,12 +16,14 @@
 5. A correct answer never makes the stimulus stronger, a mistake never makes it fainter, and it never leaves the range that I gave.
 6. Every change of direction is printed, and a threshold is estimated from those alone.
 7. The same design, seed and responses give me the same session.
+8. With nothing spoiled, a shuffled block never breaks its only restriction if its passes so far could have been shuffled to meet it.
 
 ## Other rules
 - A restriction can name only what its own block crosses or shows. It holds across that block's passes, and starts afresh each time an outer block enters it.
-- Each pass is planned given the trials before it, without looking ahead to later passes.
+- A pass whose rest can't meet a restriction doesn't look ahead for it.
+- Where the best endings for several restrictions conflict, a pass takes the one that loses the fewest later passes, added up over the restrictions.
 - A lone restriction is met whenever the rest of the pass allows. For several that are very tight together the search is bounded, and may miss an order that exists, mostly in a long pass. A breach's reason says whether there was no such order, or none was found.
-- A restricted pass is shuffled so that the orders that it allows are about equally likely. It's less even where several restrictions leave few orders, or a pass has thousands of trials.
+- A restricted pass is shuffled so that the orders that are left, after looking ahead, are about equally likely. It's less even where several restrictions leave few orders, or a pass has thousands of trials.
 - In a run that's too long, each trial past the limit is one breach.
 - With `order fixed`, copies are dealt out in rounds (ABAB), and restrictions are reported but never reorder anything.
 - A spoiled trial doesn't end a streak. When it comes round again, it has its staircase's level at that time.

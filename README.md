@@ -69,6 +69,10 @@ One *pass* through a block has every combination of what it crosses and what it 
 
 A spoiled trial goes back into its pass: at the end if the order is fixed, and otherwise the rest is shuffled again. If no order is found that meets the restrictions, the pass stays balanced, and each trial that breaks one is marked with `!` and the reason. A restriction holds across its block's passes, but starts afresh each time an outer block enters that block.
 
+A shuffled pass breaks a restriction as few times as it can, and never to spare a later pass. Where it can meet the restriction, it also ends so that as many of the following passes as possible can meet it, one after another, and so does what's shuffled again after a spoiled trial. Those are the passes that `repeat` still has to come, which with a goal run to its `up to` number. So a breach that can't be avoided comes as late as it can.
+
+With several restrictions, a pass looks ahead for each by itself, and the search for an order is bounded. So it may miss an order that meets them together, or an ending that would let a later pass do so.
+
 ### `staircase NAME { … }`
 | Line | Meaning |
 |-|-|
@@ -100,7 +104,7 @@ The proofs start from a design that has been read, and end at the *transcript*: 
 | **Own staircase.** A trial that shows a staircase uses a track of that name, all of whose `per` values it has. One that shows a constant has that level. Over the whole session, a track takes in the answers to its own trials, in order, and no others. Nothing else changes its level, direction or streaks, so a spoiled trial moves none. | Making one track for each combination of `per` values. Handing an outer block's values to the blocks inside. |
 | **True record.** Each trial in the transcript has what the subject was shown and what they answered, and a completed block leaves none out. | Reading a script, and the model observer. |
 | **Balance.** In a completed block, at any depth, every pass has each condition exactly its count of times, not counting spoiled trials. There are as many passes as declared, unless the block has a goal. Crossing gives each combination its copies times its weights, and no other comes up. | Reading the factors, weights and copies that are crossed, and refusing a factor that is crossed twice. Running every top-level block, and every inner block for each outer condition. When a goal is met. The balance tables. |
-| **Restrictions.** In a block at any depth, each condition that comes up is followed in the transcript by a breach of just those restrictions that it breaks, counting spoiled trials and earlier passes since the block was entered. A restriction covers just the conditions that its values pick out. The printer gives every breach a line that names it. | Reading a restriction's words. A breach's reason and trial number. That the shuffle is fair and avoids breaches. The closing count of breaches, and the exit code. |
+| **Restrictions.** In a block at any depth, each condition that comes up is followed in the transcript by a breach of just those restrictions that it breaks, counting spoiled trials and earlier passes since the block was entered. A restriction covers just the conditions that its values pick out. The printer gives every breach a line that names it. | Reading a restriction's words. A breach's reason and trial number. That the shuffle is fair and avoids breaches, in its own pass and in later ones. The closing count of breaches, and the exit code. |
 | **Moves.** A staircase moves just when a streak is complete, fainter for correct answers and stronger for mistakes. It goes one whole step of the right size, or stops at the end of its range. | Printing the trial's row. |
 | **Reversals and thresholds.** Every change of direction, and nothing else, is a reversal. A track's reversals are those in the transcript, and the printer gives each a line with its number and level. The threshold is the correctly rounded mean of those that are left after `discard`, less the earliest if their number is odd. | The track's name in that line. The table of thresholds, with its aims and true levels. |
 
@@ -108,4 +112,4 @@ The compiler checks that the program never reads the clock, an environment varia
 
 It's checked at run time that a staircase has a track for each trial that shows it, and that indexes and arithmetic stay in range. A failure there stops the program.
 
-The tests draw designs with nested blocks, several staircases, goals and restrictions, and run them on scripts that may run out. Every line that's printed, and the exit code, is compared with a plain model, which takes only the shuffled order from the output. Where a breach says that no order could have worked, the model tries them all, if at most 8 conditions were waiting. Small plans are compared with all possible orders, for their breaches and for where each condition falls, and plans of 32 trials with a full search. True levels are compared with the observer's curve on each trial of a drawn design.
+The tests draw designs with nested blocks, several staircases, goals and restrictions, and run them on scripts that may run out. Every line that's printed, and the exit code, is compared with a plain model, which takes only the shuffled order from the output. Where a breach says that no order could have worked, the model tries them all, if at most 8 conditions were waiting. In passes that short, it also checks that no other ending would let more passes meet a lone restriction. Small plans are compared with all possible orders, for their breaches, their endings and where each condition falls, and plans of 32 trials with a full search. True levels are compared with the observer's curve on each trial of a drawn design.

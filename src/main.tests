@@ -367,7 +367,7 @@ test "a breach that can't be avoided comes as late as it can" with scenarios {
   design = cueing.replace("repeat 3", "repeat 4")
   outcome = rehearsal(design, "--responses - --seed {each(1..=20)}", "c*20")
   expect cues(outcome, 5).starts_with("vvviv vvivv vivvv ") and outcome.exit_code == 1
-  expect lines_with(outcome, "no order of the rest of the pass could meet").size == 2
+  expect lines_with(outcome, "no order of the rest of the pass could meet").size == 1
 }
 
 test "a block with a goal looks ahead to all the passes that it may take" with scenarios {
@@ -389,4 +389,24 @@ test "a block of blocks looks ahead too" with scenarios {
     """
   outcome = rehearsal(design, "--responses - --seed {each(1..=20)}", "c*8")
   expect cues(outcome, 4) == "vviv vivv" and outcome.exit_code == 0
+}
+
+test "the last pass may end in any way that the restriction allows" with scenarios {
+  design = cueing.replace("repeat 3", "repeat 2")
+  var orders = Set<Text>()
+  for seed in 1..=30 {
+    orders.add(cues(rehearsal(design, "--responses - --seed {seed}", "c*10"), 5))
+  }
+
+  expect orders.keys().sorted() == ["vvivv vivvv", "vvviv vivvv", "vvviv vvivv"]
+}
+
+test "what's shuffled again after a spoiled trial looks ahead too" with scenarios {
+  // A pass can only be `viv`. Spoiling its second trial leaves a choice of `iv` and `vi`.
+  design = """
+    factor cue: valid*2 invalid
+    block cueing \{; cross cue; show 1; repeat 2; never cue=valid then cue=valid; }
+    """
+  outcome = rehearsal(design, "--responses - --seed {each(1..=20)}", "c s c c  c c c")
+  expect cues(outcome, 4) == "vivi viv" and outcome.exit_code == 0
 }

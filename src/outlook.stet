@@ -1,5 +1,6 @@
-// Follows an order as it's built, and foresees how many breaches can no longer be avoided. This
-// only guides the planner: what's reported comes from restriction.History.
+// Follows an order as it's built, and foresees the cost that can no longer be avoided: its
+// breaches, and the later passes that its ending leaves unable to meet a rule. This only guides the
+// planner: what's reported comes from restriction.History.
 import ./restriction { Restriction, Rule }
 
 // A rule tells only a few kinds of condition apart. For a run, kind 0 is free and each group is
@@ -12,6 +13,17 @@ const both = 3
 // The kind of the last condition, and how many of that kind there have been in a row.
 data Tail { kind: Size = 0, length: Int = 0 }
 
+// The passes that a block still has to come, and how many of each condition is in one.
+pub data Later { passes: Int = 0, counts: List<Size> = [] }
+
+// A kind that a pass has more of than it can close off with other conditions. The pass ends with a
+// *backlog* of that kind, which takes up room at the start of the next, and so grows with each.
+data Crowding {
+  kind: Size,
+  growth: Int,
+  passes: Int,  // How many later passes could meet the rule, if this one left no backlog.
+}
+
 type RuleOutlook {
   limit: Int?,  // This is none for a ban.
   kind_of: List<Size>,
@@ -19,6 +31,7 @@ type RuleOutlook {
   left_of_kind: List<Int>,
   left: Int,
   tail: Tail,
+  crowding: Crowding? = none,  // This is none unless the ending matters.
 }
 
 fn RuleOutlook.new(rule: Rule, seen: [Size], waiting: [Size]) -> RuleOutlook {
@@ -104,46 +117,120 @@ fn RuleOutlook.unavoidable(self) -> Int {
   max(@left_of_kind[both] - neutral, Int(is_trapped))
 }
 
-fn RuleOutlook.forecast(edit self, condition: Size) -> Int {
+// Finds the kind that's crowded, if any. Without one, a later pass can meet the rule after every
+// ending or after none.
+fn RuleOutlook.crowding_in(self, later: Later) -> Crowding? {
+  var counts = List.filled(@left_of_kind.size, 0)
+  for condition, count in later.counts { counts[@kind_of[condition]] += count }
+
+  // Each other condition closes off a stretch of a run. For a ban, only a neutral one does, and the
+  // stretch is a single condition that's both first and second.
+  (kind, growth) = if @limit is some(limit) {
+    most = try counts.find_max_by(count => count)
+    if most == 0 or counts[most] <= limit { return none }
+    (most, counts[most] - limit * (counts.sum() - counts[most]))
+  } else {
+    (Size(both), counts[both] - counts[neither])
+  }
+
+  if growth <= 0 { return none }
+  passes = min(later.passes, @stretch() / growth)
+  if passes == 0 { none } else { Crowding { kind, growth, passes } }
+}
+
+fn RuleOutlook.stretch(self) -> Int { @limit else 1 }
+
+// The smallest backlog that what's left can end with, if it's to meet the rule.
+fn RuleOutlook.least_backlog(self, kind: Size) -> Int {
+  own = @left_of_kind[kind]
+  if @limit is some(limit) {
+    used = if kind == @tail.kind { min(@tail.length, limit) } else { 0 }
+    return max(used + own - limit * (@left - own), 0)
+  }
+
+  // Any condition that's first takes up the same room.
+  neutral = @left_of_kind[neither]
+  is_left_open = neutral == 0 and @left_of_kind[only_first] > 0
+  max(Int(@tail.kind >= only_first) + own - neutral, Int(is_left_open))
+}
+
+// The backlog if `order` came next.
+fn RuleOutlook.backlog_after(self, kind: Size, order: [Size]) -> Int {
+  limit = @limit else return Int(@kind_of[order[order.size - 1]] >= only_first)
+  var length = 0
+  while length < min(order.size, limit) and @kind_of[order[order.size - 1 - length]] == kind {
+    length += 1
+  }
+
+  if length == order.size and kind == @tail.kind { length + @tail.length } else { length }
+}
+
+// How many later passes can't meet the rule for the backlog of its crowded kind.
+fn RuleOutlook.passes_lost(self, backlog_of: fn(Size) -> Int) -> Int {
+  crowding = @crowding else return 0
+  room = max(@stretch() - backlog_of(crowding.kind), 0)
+  max(crowding.passes - room / crowding.growth, 0)
+}
+
+fn RuleOutlook.least_cost(self, breach_cost: Int) -> Int {
+  breach_cost * @unavoidable() + @passes_lost(kind => @least_backlog(kind))
+}
+
+fn RuleOutlook.forecast(edit self, condition: Size, breach_cost: Int) -> Int {
   tail = @tail
-  breaches = Int(@place(condition)) + @unavoidable()
+  cost = breach_cost * Int(@place(condition)) + @least_cost(breach_cost)
   @left_of_kind[@kind_of[condition]] += 1
   @left += 1
   @tail = tail
-  breaches
+  cost
 }
 
-pub type Outlook { rules: List<RuleOutlook> }
+// A later pass that's lost costs 1, and a breach costs more than losing them all.
+pub type Outlook { rules: List<RuleOutlook>, breach_cost: Int = 1 }
 
 pub fn Outlook.new(restrictions: [Restriction], seen: [Size], waiting: [Size]) -> Outlook {
   Outlook { rules: restrictions.map(it => RuleOutlook(it.rule, seen, waiting)) }
 }
 
-// Puts a condition next in the order, and returns how many rules that breaks.
+// Begins to count lost passes, for each rule that what's left can meet. Returns whether there are
+// any to lose.
+pub fn Outlook.look_ahead(edit self, later: Later) -> Bool {
+  for edit rule in @rules {
+    if rule.unavoidable() == 0 { rule.crowding = rule.crowding_in(later) }
+  }
+
+  at_stake = @rules.sum(rule => rule.crowding?.passes else 0)
+  @breach_cost = at_stake + 1
+  at_stake > 0
+}
+
+// Puts a condition next in the order, and returns the cost of the rules that it breaks.
 pub fn Outlook.place(edit self, condition: Size) -> Int {
   var breaches = 0
   for edit rule in @rules { breaches += Int(rule.place(condition)) }
-  breaches
+  @breach_cost * breaches
 }
 
-// No order of what's left has fewer breaches than this. With one rule, some order has just as many.
-pub fn Outlook.unavoidable(self) -> Int { @rules.sum(rule => rule.unavoidable()) }
+// No order of what's left costs less than this. With one rule, some order costs just as much.
+pub fn Outlook.unavoidable(self) -> Int { @rules.sum(rule => rule.least_cost(@breach_cost)) }
 
 // The same if `condition` came next, counting its own breaches. This leaves the outlook as it was.
 pub fn Outlook.forecast(edit self, condition: Size) -> Int {
-  var breaches = 0
-  for edit rule in @rules { breaches += rule.forecast(condition) }
-  breaches
+  var cost = 0
+  for edit rule in @rules { cost += rule.forecast(condition, @breach_cost) }
+  cost
 }
 
-// If `order` came next, how many of its breaches would span one of these cuts, which are ascending.
-// No others change when the pieces between the cuts are rearranged.
-pub fn Outlook.breaches_across(self, order: [Size], cuts: [Int]) -> Int {
+// If `order` came next, the cost of its ending, and of the breaches that would span one of these
+// cuts, which are ascending. Nothing else changes when the pieces between the cuts are rearranged.
+pub fn Outlook.cost_across(self, order: [Size], cuts: [Int]) -> Int {
   var breaches = 0
   for at, cut in cuts {
     end = cuts.get(at + 1) else order.size
     for rule in @rules { breaches += rule.breaches_across(order, cut, end) }
   }
 
-  breaches
+  if @breach_cost == 1 { return breaches }  // There's no pass to lose.
+  @breach_cost * breaches
+    + @rules.sum(rule => rule.passes_lost(kind => rule.backlog_after(kind, order)))
 }

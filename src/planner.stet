@@ -1,9 +1,10 @@
-// Shuffles what's waiting into an order that breaks as few restrictions as it can.
+// Shuffles what's waiting into an order that breaks as few restrictions as it can. Of those, it
+// takes one whose ending lets the most later passes meet them.
 //
 // One restriction is always met if it can be. Meeting several at once is as hard as finding a
 // Hamiltonian path, so for those it makes a bounded number of attempts, and keeps the best.
 import random
-import ./outlook { Outlook }
+import ./outlook { Later, Outlook }
 import ./restriction { Restriction }
 import ./stir { stir }
 
@@ -17,39 +18,55 @@ pub fn plan(
   seen: [Size],
   waiting: [Size],
   edit rng: random.Rng,
+  later: Later = Later {},
 ) -> Plan {
   claim is_permutation(result.order, waiting)
 
-  start = Outlook(restrictions, seen, waiting)
+  var start = Outlook(restrictions, seen, waiting), order = copy waiting
+  is_impossible = start.unavoidable() > 0
+  search(edit order, Int.max_value(), start, edit rng)
+
+  // This comes second, so that aiming for a good ending can't lead the search into a breach.
+  if start.look_ahead(later) {
+    cost = reorder(edit order, order.size, 0, start, edit rng)
+    search(edit order, cost, start, edit rng)
+  }
+
+  // Drawing in turn leaves whatever is hard to place for the end, where it would be predictable.
+  if not restrictions.is_empty() { _ = stir(edit order, stirs_for(order.size), start, edit rng) }
+
+  Plan { order, is_impossible }
+}
+
+// Replaces `best` with the cheapest order that it finds, unless that costs more than `to_beat`.
+fn search(edit best: List<Size>, to_beat: Int, start: Outlook, edit rng: random.Rng) {
+  claim is_permutation(best, old best)
+
   unavoidable = start.unavoidable()
-  var best = copy waiting
-  var fewest = reorder(edit best, 0, 0, start, edit rng)
+  var drawn = copy best
+  var least = reorder(edit drawn, 0, 0, start, edit rng)
+  if least <= to_beat { best = drawn } else { least = to_beat }
 
   // Dead ends come late in an order, so it redoes ever longer ends of the best one.
   var length = 4
-  for _ in 0..attempts_for(waiting.size) {
-    if fewest == unavoidable { break }
+  for _ in 0..attempts_for(best.size) {
+    if least == unavoidable { break }
     var order = copy best
     blind_draws = rng.below(3)
-    breaches = reorder(edit order, max(order.size - length, 0), blind_draws, start, edit rng)
-    if breaches <= fewest {
+    cost = reorder(edit order, max(order.size - length, 0), blind_draws, start, edit rng)
+    if cost <= least {
       best = order
-      fewest = breaches
+      least = cost
     }
 
-    length = if length < waiting.size { length * 2 } else { 4 }
+    length = if length < best.size { length * 2 } else { 4 }
   }
 
   // Stirring can mend a tight order a little at a time, where drawing it again rarely does.
   for _ in 0..mending_rounds_for(best.size) {
-    if fewest == unavoidable { break }
-    fewest -= stir(edit best, stirs_per_round, start, edit rng)
+    if least == unavoidable { break }
+    least -= stir(edit best, stirs_per_round, start, edit rng)
   }
-
-  // Drawing in turn leaves whatever is hard to place for the end, where it would be predictable.
-  if not restrictions.is_empty() { _ = stir(edit best, stirs_for(best.size), start, edit rng) }
-
-  Plan { order: best, is_impossible: unavoidable > 0 }
 }
 
 // A count and not a time limit, so that a seed gives the same session on every machine.
@@ -63,7 +80,7 @@ fn mending_rounds_for(size: Size) -> Int { min(size, 30).pow(3) / 100 }
 
 const stirs_per_round = 1000
 
-// Keeps the first `kept` conditions, and draws the rest anew. Returns the breaches in the whole.
+// Keeps the first `kept` conditions, and draws the rest anew. Returns the cost of the whole.
 // About `blind_draws` of them ignore the restrictions: where those conflict, the best order may
 // take a step that looks worse at the time.
 fn reorder(
@@ -75,7 +92,7 @@ fn reorder(
 ) -> Int {
   claim is_permutation(order, old order)
 
-  var outlook = copy start, breaches = 0
+  var outlook = copy start, cost = 0
   for at in 0..order.size {
     if at >= kept {
       if rng.below(order.size - kept) < blind_draws {
@@ -85,10 +102,10 @@ fn reorder(
       }
     }
 
-    breaches += outlook.place(order[at])
+    cost += outlook.place(order[at])
   }
 
-  breaches
+  cost + outlook.unavoidable()  // With nothing left, that's the cost of the ending.
 }
 
 // Moves to `at` one of the conditions from there on: a random one of those that do the least harm.
@@ -97,16 +114,16 @@ fn draw(edit order: List<Size>, at: Size, edit outlook: Outlook, edit rng: rando
   claim is_permutation(order, old order)
 
   unavoidable = outlook.unavoidable()
-  var chosen = at, fewest = Int.max_value()
+  var chosen = at, least = Int.max_value()
   for candidate in at..order.size {
     order.swap(candidate, rng.between(candidate, order.size - 1))
-    breaches = outlook.forecast(order[candidate])
-    if breaches < fewest {
+    cost = outlook.forecast(order[candidate])
+    if cost < least {
       chosen = candidate
-      fewest = breaches
+      least = cost
     }
 
-    if fewest == unavoidable { break }
+    if least == unavoidable { break }
   }
 
   order.swap(at, chosen)

@@ -1,3 +1,4 @@
+import ./pass { Pass }
 import ./restriction { History, Rule }
 
 fn restricted(rules: [Rule]) -> List<Restriction> {
@@ -205,4 +206,127 @@ test "any two simple restrictions on 32 trials are met, unless a full search can
   if breaches_in(restrictions, [], planned.order) > 0 {
     expect not can_meet(restrictions, [], [8, 8, 8, 8], edit dead_ends)
   }
+}
+
+// How many of the later passes can meet a restriction, one after another. It tries every order, and
+// keeps just the last three conditions, since no rule in the tests below looks further back.
+fn passes_met(restriction: Restriction, seen: [Size], later: Later) -> Int {
+  orders = orders_of(Pass(later.counts).waiting())
+  var endings = Set.of([copy seen.last_items(3)])
+  for met in 0..later.passes {
+    endings = Set.of(
+      endings.keys().flat_map(
+        ending => orders
+          .filter(order => breaches_in([restriction], ending, order) == 0)
+          .map(order => copy (ending + order).last_items(3))
+      )
+    )
+    if endings.is_empty() { return met }
+  }
+
+  later.passes
+}
+
+// The orders with the fewest breaches. If that's none, just those that let the most passes follow.
+fn best_orders(
+  restriction: Restriction,
+  seen: [Size],
+  waiting: [Size],
+  later: Later,
+) -> List<List<Size>> {
+  fewest = fewest_breaches([restriction], seen, [], waiting)
+  orders = orders_of(waiting).filter(order => breaches_in([restriction], seen, order) == fewest)
+  if fewest > 0 { return orders }
+
+  var met = Map<List<Size>, Int>()
+  for order in orders {
+    ending = copy (seen + order).last_items(3)
+    if not met.has(ending) { met[ending] = passes_met(restriction, ending, later) }
+  }
+
+  most = met.values().max()
+  orders.filter(order => met[(seen + order).last_items(3)] == most)
+}
+
+// A pass that's mostly condition 0, part way through, as after a spoiled trial.
+data Midway { seen: List<Size>, waiting: List<Size>, later: Later }
+
+fn draw_midway(edit rng: random.Rng) -> Midway {
+  var counts: List<Size> = [rng.between(1, 5), 1, 0, 0]
+  if rng.chance(0.6) { counts[rng.between(1, 3)] += 1 }
+  var waiting = copy Pass(counts).waiting(), seen = List<Size>()
+  for _ in 0..rng.below(4) { seen.push(waiting[rng.below(waiting.size)]) }
+  rng.shuffle(edit waiting)
+  waiting.truncate(waiting.size - rng.below(min(waiting.size, 4)))
+  Midway { seen, waiting, later: Later { passes: rng.below(5), counts } }
+}
+
+// Rules that condition 0 can be short of room in. The ban has all four kinds of condition.
+const crowded_rules: List<Rule> = [
+  :run(1, [0, 1, 2, 3]),
+  :run(2, [0, 1, 1, none]),
+  :run(3, [0, 1, 1, 1]),
+  :run(3, [0, none, none, none]),
+  :run(2, [none, 0, 0, 1]),
+  :ban([true, false, true, false], [true, false, false, true]),
+  :ban([true, true, false, false], [true, false, false, true]),
+  :ban([true, false, false, false], [false, true, false, true]),
+]
+
+test "with later passes, a lone restriction gets one of the best of all orders" {
+  restrictions = restricted([crowded_rules[each(0..crowded_rules.size)]])
+  var rng = random.new(1)
+  for _ in 0..300 {
+    Midway { seen, waiting, later } = draw_midway(edit rng)
+    planned = plan(restrictions, seen, waiting, edit rng, later)
+    expect best_orders(restrictions[0], seen, waiting, later).has(planned.order)
+    expect planned.is_impossible == (breaches_in(restrictions, seen, planned.order) > 0)
+  }
+}
+
+test "each of those best orders is about as likely" {
+  restrictions = restricted([crowded_rules[each(0..crowded_rules.size)]])
+  var rng = random.new(2)
+  for _ in 0..30 {
+    Midway { seen, waiting, later } = draw_midway(edit rng)
+    best = best_orders(restrictions[0], seen, waiting, later)
+    var counts = Map<List<Size>, Int>()
+    for _ in 0..50 * best.size {
+      counts.increment(plan(restrictions, seen, waiting, edit rng, later).order)
+    }
+
+    // The margin is over four standard errors.
+    expect counts.size == best.size and counts.all((_, count) => 18 < count < 82)
+  }
+}
+
+test "two restrictions each get their best ending if they can, and never by a breach" {
+  second = each(1..crowded_rules.size)
+  restrictions = restricted([crowded_rules[each(0..second)], crowded_rules[second]])
+  var rng = random.new(3)
+  for _ in 0..40 {
+    Midway { seen, waiting, later } = draw_midway(edit rng)
+    order = plan(restrictions, seen, waiting, edit rng, later).order
+    expect breaches_in(restrictions, seen, order)
+      == fewest_breaches(restrictions, seen, [], waiting)
+
+    best = restrictions.map(it => Set.of(best_orders(it, seen, waiting, later)))
+    best_for_both = best[0].intersection(best[1])
+    expect best_for_both.is_empty() or best_for_both.has(order)
+  }
+}
+
+test "a long pass leaves just the room that the later ones need" {
+  // Each pass has one more of condition 0 than its 200 others can close off.
+  restrictions = restricted([:run(3, [0, 1, 1])])
+  counts: List<Size> = [601, 100, 100]
+  var rng = random.new(1), seen = List<Size>()
+  for passes in reverse 0..3 {
+    seen += plan(restrictions, seen, Pass(counts).waiting(), edit rng, Later {
+      passes,
+      counts,
+    }).order
+  }
+
+  expect breaches_in(restrictions, [], seen) == 0
 }

@@ -3,6 +3,7 @@ import random
 import ./conditions { Condition, Factor, Values, has_values }
 import ./design { Block, Design, Order, Stimulus, Track, stimulus_factor }
 import ./goal { Goal, Progress }
+import ./outlook { Later }
 import ./pass { Pass }
 import ./planner
 import ./response { Subject }
@@ -175,7 +176,7 @@ fn Session.run_outer_pass(
   claim continues_order(block, context.depth, old history, history)
 
   var pass = new_pass(block)
-  cause = @arrange(block, history, edit pass)
+  cause = @arrange(block, number, history, edit pass)
   while pass.next() is some(condition) {
     invariant is_within(context.depth)
     invariant follows_transcript(old self, self)
@@ -312,7 +313,7 @@ fn Session.run_pass(edit self, block: Block, depth: Int, number: Int, edit run: 
   claim if succeeds { Subject.respond.calls.size == turns(depth).size }
 
   var pass = new_pass(block), correct = 0
-  var cause = @arrange(block, run.history, edit pass)
+  var cause = @arrange(block, number, run.history, edit pass)
   while pass.next() is not none {
     invariant is_within(depth)
     invariant follows_transcript(old self, self)
@@ -326,7 +327,7 @@ fn Session.run_pass(edit self, block: Block, depth: Int, number: Int, edit run: 
 
     trial = @present(block, depth, number, cause, edit run, edit pass)
     if trial.response == :correct { correct += 1 }
-    if trial.response == :spoiled { cause = @arrange(block, run.history, edit pass) }
+    if trial.response == :spoiled { cause = @arrange(block, number, run.history, edit pass) }
   }
 
   @tallies[block.name].complete_passes += 1
@@ -429,11 +430,18 @@ fn new_pass(block: Block) -> Pass {
   Pass(block.conditions.map(condition => Size(condition.count)))
 }
 
-// Orders what's waiting, and returns the cause of any breaches in that order.
-fn Session.arrange(edit self, block: Block, history: History, edit pass: Pass) -> Cause {
+// Orders what's waiting in the pass of this number, and returns the cause of any breaches in it.
+fn Session.arrange(
+  edit self,
+  block: Block,
+  number: Int,
+  history: History,
+  edit pass: Pass,
+) -> Cause {
   if block.order == :fixed { return :fixed_order }
 
-  plan = planner.plan(block.restrictions, history.seen, pass.waiting(), edit @rng)
+  later = Later { passes: block.passes - number, counts: pass.declared }
+  plan = planner.plan(block.restrictions, history.seen, pass.waiting(), edit @rng, later)
   pass.reorder_waiting(plan.order)
   if plan.is_impossible { :impossible } else { :not_found }
 }

@@ -1,4 +1,4 @@
-// Makes random changes to an order, and keeps those that break no more restrictions. Each change
+// Makes random changes to an order, and keeps those that add nothing to its cost. Each change
 // is as likely as the one that undoes it, so in time the orders that it reaches are equally likely.
 import random
 import ./outlook { Outlook }
@@ -6,7 +6,7 @@ import ./outlook { Outlook }
 // Moving a stretch takes time in proportion to its length.
 const longest_stretch = 300
 
-// Returns how many fewer breaches the order has. `start` is the outlook before any of it.
+// Returns how much less the order costs. `start` is the outlook before any of it.
 pub fn stir(edit order: List<Size>, changes: Int, start: Outlook, edit rng: random.Rng) -> Int {
   claim is_permutation(order, old order)
 
@@ -33,9 +33,9 @@ fn try_swap(edit order: List<Size>, start: Outlook, edit rng: random.Rng) -> Int
   if order[one] == order[other] { return 0 }
 
   cuts = [min(one, other), min(one, other) + 1, max(one, other), max(one, other) + 1]
-  before = start.breaches_across(order, cuts)
+  before = start.cost_across(order, cuts)
   order.swap(one, other)
-  saved = before - start.breaches_across(order, cuts)
+  saved = before - start.cost_across(order, cuts)
   if saved < 0 { order.swap(one, other) }
   max(saved, 0)
 }
@@ -49,9 +49,9 @@ fn try_rotation(edit order: List<Size>, start: Outlook, edit rng: random.Rng) ->
   from = rng.between(0, order.size - length)
   to = from + length
   moved = rng.between(1, length - 1)
-  before = start.breaches_across(order, [from, from + moved, to])
+  before = start.cost_across(order, [from, from + moved, to])
   order[from..to].rotate_left(moved)
-  saved = before - start.breaches_across(order, [from, to - moved, to])
+  saved = before - start.cost_across(order, [from, to - moved, to])
   if saved < 0 { order[from..to].rotate_right(moved) }
   max(saved, 0)
 }
