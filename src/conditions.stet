@@ -25,6 +25,13 @@ pub fn cross(factors: [Factor], copies: Count) -> List<Condition> {
     }
   }
 
+  // It refuses just what's over the limit, and so never makes more than that.
+  claim if every factor in factors { not factor.options.is_empty() } {
+    fails == (copies * total_weight(factors) > 1_000_000)
+  }
+
+  claim if succeeds { result.sum(it => it.count) == copies * total_weight(factors) <= 1_000_000 }
+
   var total = copies
   for factor in factors {
     var weights = 0
@@ -113,6 +120,12 @@ spec fn agree(factors: [Factor], one: Values, other: Values) -> Bool {
 spec fn weight_of(factors: [Factor], values: Values) -> Int {
   last = factors.last() else return 1
   weight_of(factors[..factors.size - 1], values) * weight_in(last.options, values.get(last.name))
+}
+
+// The sum of that over every combination.
+spec fn total_weight(factors: [Factor]) -> Int {
+  last = factors.last() else return 1
+  total_weight(factors[..factors.size - 1]) * last.options.sum(option => option.weight)
 }
 
 spec fn weight_in(options: [Option], value: Text?) -> Int {

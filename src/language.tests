@@ -54,6 +54,36 @@ test "mistakes in blocks" {
     == "2: this block has too many trials to count"
 }
 
+// Counts on either side of the limit, of its square root, of a Size and of an Int.
+const counts: List<Text> = [
+  "1",
+  "2",
+  "999",
+  "1000",
+  "999999",
+  "1000000",
+  "1000001",
+  "72057594037927936",
+  "72057594037927937",
+  "9223372036854775808",
+]
+
+// A float is exact near the limit, and has room for any product of those.
+fn amount(count: Str) -> F64 { count.to_float() else panic("it's all digits") }
+
+test "a block is refused just if its own weights and copies come to over 1,000,000" {
+  (weight, shown, copies) = (each(counts), each(counts), each(counts))
+  entries = (amount(weight) + 1.0) * amount(shown) * amount(copies)
+  expect mistake(
+    "factor cue: on*{weight} off; block outer \{; copies 1000000; repeat 9999999999; block b \{; cross cue; show 1*{shown}; copies {copies}; repeat 9999999999; }; }"
+  )
+    == if entries > 1e6 {
+      "5: one pass of this block has more than the limit of 1,000,000 entries"
+    } else {
+      "none"
+    }
+}
+
 const contrast: Str =
   "staircase contrast \{; start 0.5; range 0 1; steps 0.2 0.1; down 2; per side; }"
 
@@ -75,6 +105,11 @@ test "a staircase has a track for each value of its factors" {
     up: 1,
     discard: 0,
   }
+}
+
+test "weights don't count toward a staircase's tracks" {
+  design = parsed("{contrast}; factor side: l*{each(counts)} r; block b \{; show 1; }")
+  expect design.tracks.size == 2
 }
 
 test "mistakes in staircases" {
