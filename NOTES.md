@@ -6,7 +6,6 @@
 - **Which gives way when balance and a restriction conflict?** The restriction does. The session goes on, and each trial that breaks it is reported.
 - **Should a restriction hold from one run of an inner block to the next?** It starts afresh, as if the volunteer had a break. So `at most 1 in a row of side` allows a left trial to end one run and another to begin the next, and reports nothing. The alternative is to carry it over when no other block came between.
 - **Has a session gone as designed if a staircase has no threshold?** Here it has, and the exit code is 0, even if the staircase was never shown or kept running into the end of its range. The table of thresholds says so. The alternative is to exit with 1.
-- **Should a huge pass be refused?** There's no limit, so a slip such as `copies 9999999999` uses up the memory, at about 22 bytes a trial, in place of being reported at its line.
 
 ## Rules that must always hold
 1. A response moves only the staircase that produced its trial.
@@ -35,4 +34,5 @@
 - A script of a model observer's responses, with the same seed, gives the same trials.
 - Any kind of space separates words, even a no-break one. Lines end with LF or CR LF, and any other break between words is refused, even in a comment.
 - Block names are unique in a design. A name is one word with none of `= * : , [ ] { } #`, and a staircase's can't begin like a number.
-- Levels have at most 12 digits before the point, and blocks nest at most 1,000 deep. Only memory limits the size of a pass.
+- Levels have at most 12 digits before the point, and blocks nest at most 1,000 deep.
+- A weight of any size is accepted in a factor that no block crosses. Weights don't count toward a staircase's tracks.

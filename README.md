@@ -67,6 +67,8 @@ One *pass* through a block has every combination of what it crosses and what it 
 | `at most 2 in a row of side` | Limits runs with the same side. `of side size` is about runs alike in both, and `of cue=invalid` about just that value. |
 | `never cue=invalid then size=small` | Bans one kind of trial straight after another. Each half may list several values. |
 
+One pass may have at most 1,000,000 entries, counting the block's own crossing, weights and copies, whether it shows trials or has blocks inside. `repeat`, the blocks around or inside it, and spoiled trials don't count. A larger one is refused as a mistake in the design, at the line where the block begins.
+
 A spoiled trial goes back into its pass: at the end if the order is fixed, and otherwise the rest is shuffled again. If no order is found that meets the restrictions, the pass stays balanced, and each trial that breaks one is marked with `!` and the reason. A restriction holds across its block's passes, but starts afresh each time an outer block enters that block.
 
 A shuffled pass breaks a restriction as few times as it can, and never to spare a later pass. Where it can meet the restriction, it also ends so that as many of the following passes as possible can meet it, one after another, and so does what's shuffled again after a spoiled trial. Those are the passes that `repeat` still has to come, which with a goal run to its `up to` number. So a breach that can't be avoided comes as late as it can.
@@ -84,7 +86,7 @@ With several restrictions, a pass looks ahead for each by itself, and the search
 | `discard 2` | Optional. The estimate leaves out this many reversals at the start. |
 | `per eye size` | Optional. Runs a separate track for each combination of these factors. |
 
-The threshold is the mean level of the remaining reversals, less the earliest if their number is odd. A track carries on through all the blocks that show it.
+The threshold is the mean level of the remaining reversals, less the earliest if their number is odd. A track carries on through all the blocks that show it. A staircase may have at most 1,000,000 tracks, even if it's never shown, and one with more is refused at its first line.
 
 ### `observer NAME { … }`
 Its chance of being correct is `guess + (1 - guess - lapse) / (1 + exp((threshold - level) / spread))`. The summary sets each estimate beside the level at which this curve really reaches the staircase's aim, such as 70.7% for `down 2`, or says that this level differs between the staircase's trials.
@@ -104,6 +106,7 @@ The proofs start from a design that has been read, and end at the *transcript*: 
 | **Own staircase.** A trial that shows a staircase uses a track of that name, all of whose `per` values it has. One that shows a constant has that level. Over the whole session, a track takes in the answers to its own trials, in order, and no others. Nothing else changes its level, direction or streaks, so a spoiled trial moves none. | Making one track for each combination of `per` values. Handing an outer block's values to the blocks inside. |
 | **True record.** Each trial in the transcript has what the subject was shown and what they answered, and a completed block leaves none out. | Reading a script, and the model observer. |
 | **Balance.** In a completed block, at any depth, every pass has each condition exactly its count of times, not counting spoiled trials. There are as many passes as declared, unless the block has a goal. Crossing gives each combination its copies times its weights, and no other comes up. | Reading the factors, weights and copies that are crossed, and refusing a factor that is crossed twice. Running every top-level block, and every inner block for each outer condition. When a goal is met. The balance tables. |
+| **Size.** Crossing is refused just when its copies times its weights come to more than 1,000,000, and what it makes never adds up to more. | Reading those numbers, however long. Leaving out the weights for a staircase's tracks. The message and its line. |
 | **Restrictions.** In a block at any depth, each condition that comes up is followed in the transcript by a breach of just those restrictions that it breaks, counting spoiled trials and earlier passes since the block was entered. A restriction covers just the conditions that its values pick out. The printer gives every breach a line that names it. | Reading a restriction's words. A breach's reason and trial number. That the shuffle is fair and avoids breaches, in its own pass and in later ones. The closing count of breaches, and the exit code. |
 | **Moves.** A staircase moves just when a streak is complete, fainter for correct answers and stronger for mistakes. It goes one whole step of the right size, or stops at the end of its range. | Printing the trial's row. |
 | **Reversals and thresholds.** Every change of direction, and nothing else, is a reversal. A track's reversals are those in the transcript, and the printer gives each a line with its number and level. The threshold is the correctly rounded mean of those that are left after `discard`, less the earliest if their number is odd. | The track's name in that line. The table of thresholds, with its aims and true levels. |

@@ -12,6 +12,9 @@ pub type Values = Map<Text, Text>
 
 pub data Condition { values: Values, count: Count }
 
+// The most entries that a pass may have, and the most tracks that a staircase may.
+pub const max_total = 1_000_000
+
 pub data TooMany {}
 
 // Returns every combination of the factors' values, with the last factor changing fastest. Each has
@@ -26,24 +29,16 @@ pub fn cross(factors: [Factor], copies: Count) -> List<Condition> {
   }
 
   // It refuses just what's over the limit, and so never makes more than that.
-  claim if every factor in factors { not factor.options.is_empty() } {
-    fails == (copies * total_weight(factors) > 1_000_000)
+  claim fails == (copies * total_weight(factors) > 1_000_000)
+  claim if succeeds {
+    result.sum(it => it.count) == copies * total_weight(factors) <= 1_000_000
   }
 
-  claim if succeeds { result.sum(it => it.count) == copies * total_weight(factors) <= 1_000_000 }
-
-  var total = copies
-  for factor in factors {
-    var weights = 0
-    for option in factor.options {
-      weights = Size.of(weights + option.weight) else fail TooMany {}
-    }
-
-    total = Count.of(total.checked_mul(weights) else fail TooMany {}) else fail TooMany {}
-  }
+  if is_too_many(factors, copies) { fail TooMany {} }
 
   var conditions: List<Condition> = [Condition { values: Map(), count: copies }]
   for at, factor in factors {
+    invariant conditions.sum(it => it.count) == copies * total_weight(factors[..at])
     invariant if are_distinct(factors) {
       every values: Values {
         times_of(conditions, factors[..at], values) == copies * weight_of(factors[..at], values)
@@ -54,6 +49,20 @@ pub fn cross(factors: [Factor], copies: Count) -> List<Condition> {
   }
 
   conditions
+}
+
+// This counts no further than one over the limit, so no number is too large for it.
+fn is_too_many(factors: [Factor], copies: Count) -> Bool {
+  claim result == (copies * total_weight(factors) > max_total)
+
+  var total: i128 = min(copies, max_total + 1)
+  for at, factor in factors {
+    invariant total == min(copies * total_weight(factors[..at]), max_total + 1)
+
+    total = min(total * factor.options.sum(option => i128(option.weight)), max_total + 1)
+  }
+
+  total > max_total
 }
 
 // Replaces each condition with one for each of the factor's values. The conditions have the values
@@ -71,9 +80,15 @@ fn split(
     }
   }
 
+  claim result.sum(it => it.count)
+    == conditions.sum(it => it.count) * factor.options.sum(option => option.weight)
+
   var parts = List<Condition>()
   for at, condition in conditions {
     for done, option in factor.options {
+      invariant parts.sum(it => it.count)
+        == conditions[..at].sum(it => it.count) * factor.options.sum(it => it.weight)
+          + condition.count * factor.options[..done].sum(it => it.weight)
       invariant if every other in earlier { other.name != factor.name } {
         every values: Values {
           times_of(parts, earlier + [factor], values)
@@ -124,6 +139,8 @@ spec fn weight_of(factors: [Factor], values: Values) -> Int {
 
 // The sum of that over every combination.
 spec fn total_weight(factors: [Factor]) -> Int {
+  claim result >= 0
+
   last = factors.last() else return 1
   total_weight(factors[..factors.size - 1]) * last.options.sum(option => option.weight)
 }

@@ -58,7 +58,7 @@ fn Declared.add_factor(edit self, statement: Statement) {
 
   var options = List<Option>()
   for weighted in statement.arguments[2..] {
-    (value, weight) = outline.split_times(statement.line, weighted)
+    (value, weight) = outline.split_weight(statement.line, weighted)
     options.push(Option { value: statement.name(value), weight })
   }
 
@@ -83,7 +83,7 @@ fn refuse_repeats(statement: Statement, words: [Text]) {
   }
 }
 
-// Reads a line such as `copies 2`, which may be left out to mean 1.
+// Reads a line such as `up 2`, which may be left out to mean 1.
 fn count_or_one(line: Statement?) -> Count {
   statement = line else return 1
   statement.count(statement.argument("{statement.keyword} 2"))

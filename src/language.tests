@@ -51,7 +51,7 @@ test "mistakes in blocks" {
   expect block_mistake("shew 1")
     .starts_with("3: `shew` means nothing here: expected one of cross, show")
   expect block_mistake("show 1*9999999999; copies 9999999999")
-    == "2: this block has too many trials to count"
+    == "2: one pass of this block has more than the limit of 1,000,000 entries"
 }
 
 // Counts on either side of the limit, of its square root, of a Size and of an Int.

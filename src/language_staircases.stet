@@ -17,8 +17,9 @@ fn Declared.add_staircase(edit self, statement: Statement) {
 
   var per = List<Factor>()
   if body.optional("per") is some(line) { per = @listed_factors(line) }
-  combinations = conditions.cross(per, 1) catch conditions.TooMany(_) {
-    fail statement.mistake("this staircase's factors have too many combinations to count")
+  combinations = conditions.cross(per.map(without_weights), 1) catch conditions.TooMany(_) {
+    limit = conditions.max_total.with_commas()
+    fail statement.mistake("this staircase has more than the limit of {limit} tracks")
   }
 
   var tracks = List<Size>()
@@ -28,6 +29,11 @@ fn Declared.add_staircase(edit self, statement: Statement) {
   }
 
   @staircases[name] = DeclaredStaircase { per: per.map(factor => factor.name), tracks }
+}
+
+// A value has one track, however often it comes up.
+fn without_weights(factor: Factor) -> Factor {
+  Factor { name: factor.name, options: factor.options.map(it => Option { value: it.value }) }
 }
 
 fn looks_like_number(word: Str) -> Bool { word.get(0) is some('0'..='9' | '-' | '+' | '.') }
