@@ -1,11 +1,7 @@
 # Notes
 
 ## Open questions about the spec
-- **When does an interleaved staircase stop?** Dropping a finished one would unbalance its block. So blocks stop and staircases don't: a block ends only between passes, and until then every staircase in it keeps moving.
-- **Does a spoiled trial count for ordering restrictions?** Here it does, since the volunteer saw it. It doesn't count for balance. So one that's spoiled late in a pass can force a breach, which is reported like any other. That makes about one seed in six exit with 1 for examples/contrast.trials.
-- **Which gives way when balance and a restriction conflict?** The restriction does. The session goes on, and each trial that breaks it is reported.
-- **Should a restriction hold from one run of an inner block to the next?** It starts afresh, as if the volunteer had a break. So `at most 1 in a row of side` allows a left trial to end one run and another to begin the next, and reports nothing. The alternative is to carry it over when no other block came between.
-- **Has a session gone as designed if a staircase has no threshold?** Here it has, and the exit code is 0, even if the staircase was never shown or kept running into the end of its range. The table of thresholds says so. The alternative is to exit with 1.
+None.
 
 ## Rules that must always hold
 1. A response moves only the staircase that produced its trial.
@@ -18,17 +14,22 @@
 8. With nothing spoiled, a shuffled block never breaks its only restriction if its passes so far could have been shuffled to meet it.
 
 ## Other rules
-- A restriction can name only what its own block crosses or shows. It holds across that block's passes, and starts afresh each time an outer block enters it.
+- A restriction can name only what its own block crosses or shows. It holds across that block's passes.
+- A restriction starts afresh on each run of an inner block, as if the volunteer had a break. So `at most 1 in a row of side` allows a left trial to end one run and another to begin the next, and reports nothing.
+- A spoiled trial counts for ordering, since the volunteer saw it, though not for balance. So one that's spoiled late in a pass can force a breach, which is reported like any other.
+- Balance wins over a restriction. The session goes on, and each trial that breaks the restriction is reported.
 - A pass whose rest can't meet a restriction doesn't look ahead for it.
 - Where the best endings for several restrictions conflict, a pass takes the one that loses the fewest later passes, added up over the restrictions.
 - A lone restriction is met whenever the rest of the pass allows. For several that are very tight together the search is bounded, and may miss an order that exists, mostly in a long pass. A breach's reason says whether there was no such order, or none was found.
 - A restricted pass is shuffled so that the orders that are left, after looking ahead, are about equally likely. It's less even where several restrictions leave few orders, or a pass has thousands of trials.
 - In a run that's too long, each trial past the limit is one breach.
 - With `order fixed`, copies are dealt out in rounds (ABAB), and restrictions are reported but never reorder anything.
+- Blocks stop, and staircases don't, since dropping a finished one would unbalance its block. A block ends only between passes, and until then every staircase in it keeps moving.
 - A spoiled trial doesn't end a streak. When it comes round again, it has its staircase's level at that time.
 - A reversal is at the level of the trial that caused it, and its move already takes the next step size.
 - A step that the range cuts short, even to nothing, still counts as a move in that direction. The summary warns of these, which doesn't change the exit code.
 - A threshold needs at least two reversals after those discarded, and is rounded to 6 decimals, with halves away from zero.
+- A staircase with no threshold doesn't change the exit code, even if it was never shown. The table of thresholds says that it has none.
 - `until 8 reversals` counts only those made since the block was last entered. Only a block that shows trials can have a goal.
 - A script that runs out stops the session, and the summary covers what was run. Responses that are left over are mentioned, and don't change the exit code.
 - A script of a model observer's responses, with the same seed, gives the same trials.
