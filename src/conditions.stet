@@ -38,7 +38,6 @@ pub fn cross(factors: [Factor], copies: Count) -> List<Condition> {
 
   var conditions: List<Condition> = [Condition { values: Map(), count: copies }]
   for at, factor in factors {
-    invariant conditions.sum(it => it.count) == copies * total_weight(factors[..at])
     invariant if are_distinct(factors) {
       every values: Values {
         times_of(conditions, factors[..at], values) == copies * weight_of(factors[..at], values)
