@@ -12,6 +12,9 @@ None.
 6. Every change of direction is printed, and a threshold is estimated from those alone.
 7. The same design, seed and responses give me the same session.
 8. With nothing spoiled, a shuffled block never breaks its only restriction if its passes so far could have been shuffled to meet it.
+9. Each session in a summary of many is exactly the one that its seed gives alone. Nothing carries over between sessions.
+10. In such a summary, every session counts exactly once, and a missing threshold never counts as a number.
+11. Such a summary reports every restriction that was broken and every goal that was missed, and no other.
 
 ## Other rules
 - A restriction can name only what its own block crosses or shows. It holds across that block's passes.
@@ -37,3 +40,6 @@ None.
 - Block names are unique in a design. A name is one word with none of `= * : , [ ] { } #`, and a staircase's can't begin like a number.
 - Levels have at most 12 digits before the point, and blocks nest at most 1,000 deep.
 - A weight of any size is accepted in a factor that no block crosses. Weights don't count toward a staircase's tracks.
+- With `--sessions`, the design's order of restrictions is that of their lines, so an outer block's comes after an inner block's if it's written below it.
+- With `--sessions`, a count in a sentence has commas, as in "1,200 of 5,000 sessions", and a seed or a number in a table has none. A lone session that goes wrong is "1 of 1 session".
+- The worst seed is judged against the true level as it's printed. A bias is exact, even where it has more digits than a level may.
