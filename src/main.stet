@@ -1,15 +1,15 @@
 import cli
 import io
-import random
 import system
 import ./design { Design }
 import ./language
-import ./observer { Observer, Simulated }
+import ./observer { Observer }
 import ./outline { Mistake }
 import ./printer { Printer }
 import ./response { Subject }
 import ./script { Script }
-import ./session { Transcript }
+import ./seeded
+import ./session { Session, Transcript }
 import ./summary
 
 // Rule 7: the time, the environment and the machine's random numbers can't affect a session.
@@ -54,7 +54,8 @@ fn rehearse(options: Options) -> Bool {
 
 fn rehearse_script(design: Design, take responses: Script, seed: u64) -> Bool {
   Console.print("Rehearsal with scripted responses, seed {seed}")
-  is_as_designed = with Subject = edit responses { print_session(design, seed, none) }
+  finished = with Subject = edit responses, Transcript = Printer() { seeded.run(design, seed) }
+  is_as_designed = print_summary(design, finished, none)
   if responses.unused() > 0 {
     Console.print("Scripted responses left unused: {responses.unused()}.")
   }
@@ -69,17 +70,11 @@ fn rehearse_observer(design: Design, name: Str, seed: u64) -> Bool {
   }
 
   Console.print("Rehearsal with the observer {name}, seed {seed}")
-  with Subject = Simulated { observer, rng: random.stream(seed, observer_stream) } {
-    print_session(design, seed, observer)
-  }
+  finished = with Transcript = Printer() { seeded.simulate(design, observer, seed) }
+  print_summary(design, finished, observer)
 }
 
-// The observer has random numbers of its own, so a script of its responses gives the same session.
-const order_stream = 0
-const observer_stream = 1
-
-fn print_session(design: Design, seed: u64, model: Observer?) -> Bool {
-  finished = with Transcript = Printer() { session.run(design, random.stream(seed, order_stream)) }
+fn print_summary(design: Design, finished: Session, model: Observer?) -> Bool {
   Console.print(summary.text(design, finished, model))
   summary.problems(finished).is_empty()
 }
