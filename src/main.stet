@@ -1,6 +1,8 @@
 import cli
 import io
 import system
+import ./batch { SessionCount }
+import ./batch_summary
 import ./design { Design }
 import ./language
 import ./observer { Observer }
@@ -23,7 +25,12 @@ data Options {
   observer: Text?,             // take the responses from this model observer in the design
   responses: cli.FileOrDash?,  // take the responses from a script
   seed: u64 = 1,               // the same seed gives the same session
-} where (observer is none) != (responses is none), "give either --observer or --responses"
+  sessions: SessionCount?,     // run this many from --seed on, and print only a summary
+}
+  where sessions is none or responses is none, "--sessions can't be used with --responses",
+    (observer is none) != (responses is none), "give either --observer or --responses",
+    sessions is not some(count) or batch.has_enough_seeds(seed, count),
+    "--sessions would pass the last seed, which is 18446744073709551615"
 
 Options is cli.Cli {
   design as "DESIGN", observer as "--observer NAME", responses as "--responses FILE"
@@ -41,7 +48,7 @@ fn main() -> u8 {
   if is_as_designed { 0 } else { 1 }
 }
 
-// Returns whether the session went as designed.
+// Returns whether every session went as designed.
 fn rehearse(options: Options) -> Bool {
   design = load(options.design.path(), options.design.text(), language.parse)
   if options.responses is some(file) {
@@ -49,7 +56,15 @@ fn rehearse(options: Options) -> Bool {
   }
 
   name = options.observer else panic("the options have one of the two")
-  rehearse_observer(design, name, options.seed)
+  observer = design.observers.get(name) else {
+    known = if design.observers.is_empty() { "none" } else { design.observers.keys().join(", ") }
+    fail Refusal { message: "the design has no observer named `{name}` (it has {known})" }
+  }
+
+  sessions = options.sessions else return rehearse_observer(design, name, observer, options.seed)
+  finished = batch.run(design, observer, options.seed, sessions)
+  Console.print(batch_summary.text(design, name, finished))
+  finished.faulty_sessions == 0
 }
 
 fn rehearse_script(design: Design, take responses: Script, seed: u64) -> Bool {
@@ -63,12 +78,7 @@ fn rehearse_script(design: Design, take responses: Script, seed: u64) -> Bool {
   is_as_designed
 }
 
-fn rehearse_observer(design: Design, name: Str, seed: u64) -> Bool {
-  observer = design.observers.get(name) else {
-    known = if design.observers.is_empty() { "none" } else { design.observers.keys().join(", ") }
-    fail Refusal { message: "the design has no observer named `{name}` (it has {known})" }
-  }
-
+fn rehearse_observer(design: Design, name: Str, observer: Observer, seed: u64) -> Bool {
   Console.print("Rehearsal with the observer {name}, seed {seed}")
   finished = with Transcript = Printer() { seeded.simulate(design, observer, seed) }
   print_summary(design, finished, observer)

@@ -1,0 +1,47 @@
+// Many sessions with consecutive seeds. Each is added to the figures and dropped before the next.
+import ./design { Design }
+import ./faults { Fault, Watcher }
+import ./observer { Observer }
+import ./seeded
+import ./session { Transcript }
+
+pub type SessionCount = Int where 1 <= it <= 1_000_000
+
+pub fn has_enough_seeds(first_seed: u64, sessions: SessionCount) -> Bool {
+  i128(first_seed) + sessions - 1 <= u64.max_value()
+}
+
+// The sessions in which something happened.
+pub data Occurrences { sessions: Int, first_seed: u64 }
+
+pub type Batch {
+  pub readonly first_seed: u64,
+  pub readonly sessions: Size = 0,
+  pub readonly faulty_sessions: Size = 0,
+  pub readonly faults: Map<Fault, Occurrences> = Map(),
+}
+
+pub fn run(design: Design, observer: Observer, first_seed: u64, sessions: SessionCount) -> Batch {
+  require has_enough_seeds(first_seed, sessions)
+
+  var batch = Batch { first_seed }
+  for at in 0..sessions {
+    seed = batch.seed_at(at)
+    var watcher = Watcher()
+    _ = with Transcript = edit watcher { seeded.simulate(design, observer, seed) }
+    batch.add(seed, watcher.faults)
+  }
+
+  batch
+}
+
+// The seed of the session at this position, counted from 0.
+pub fn Batch.seed_at(self, at: Size) -> u64 { @first_seed + u64(at) }
+
+fn Batch.add(edit self, seed: u64, found: Set<Fault>) {
+  @sessions += 1
+  if not found.is_empty() { @faulty_sessions += 1 }
+  for fault in found {
+    @faults.get_or_insert(fault, Occurrences { sessions: 0, first_seed: seed }).sessions += 1
+  }
+}

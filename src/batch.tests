@@ -1,0 +1,109 @@
+// These tests run the real main with --sessions, on a simulated machine.
+import server/scenarios { CommandResult, run_command, write_file }
+import ./main
+
+// Runs the command on a design, in which a semicolon stands for a line break.
+fn rehearsal(design: Str, arguments: Str) -> CommandResult {
+  var outcome = CommandResult {}
+  scenarios.run(main.main, autostart: false, () => {
+    write_file("design", design.replace(";", "\n"))
+    outcome = run_command("design {arguments}")
+  })
+
+  outcome
+}
+
+const dim: Str = """
+  staircase dim \{; start 0.5; range 0 1; steps 0.1; down 1; }
+  block main \{; show dim; repeat up to 40 until 4 reversals; }
+  observer keen \{; threshold 0.3; spread 0.05; guess 0%; }
+  """
+
+const last_seed: Str = "18446744073709551615"
+
+test "sessions that all go as designed get only a summary" with scenarios {
+  expect rehearsal(dim, "--observer keen --sessions 5") == CommandResult {
+    stdout: """
+      Rehearsal of 5 sessions with the observer keen, seeds 1 to 5
+
+      Every session went as designed.
+
+      """,
+  }
+}
+
+test "so does one session, even with the last seed" with scenarios {
+  expect rehearsal(dim, "--observer keen --seed {last_seed} --sessions 1") == CommandResult {
+    stdout: """
+      Rehearsal of 1 session with the observer keen, seed 18446744073709551615
+
+      Every session went as designed.
+
+      """,
+  }
+}
+
+test "broken restrictions are listed, and then missed goals" with scenarios {
+  design = """
+    factor side: left right
+    block main \{; cross side; show 1; order fixed; repeat up to 2 until 100% correct
+      never side=right then side=right
+      at most 1 in a row of side=left
+    }
+    observer fidget \{; threshold 0; spread 1; guess 50%; spoil 30%; }
+    """
+  expect rehearsal(design, "--observer fidget --seed 3 --sessions 20") == CommandResult {
+    exit_code: 1,
+    stdout: """
+      Rehearsal of 20 sessions with the observer fidget, seeds 3 to 22
+
+      6 of 20 sessions didn't go as designed:
+        `never side=right then side=right` (line 7) was broken in 4 sessions, first with seed 6
+        `at most 1 in a row of side=left` (line 8) was broken in 2 sessions, first with seed 19
+        main never reached 100% correct in a pass in 1 session, first with seed 19
+
+      """,
+  }
+}
+
+test "faults are in the order of their lines, and a session counts once in each" with scenarios {
+  design = """
+    block first \{; show 1; repeat up to 1 until 100% correct; }
+    block outer \{; cross eye; order fixed; repeat 2; blocks shuffled
+      block one \{; show 1; repeat up to 3 until 100% correct; at most 1 in a row of stimulus; }
+      block two \{; show 1; repeat up to 3 until 100% correct; at most 3 in a row of stimulus; }
+      never eye=left then eye=right
+    }
+    factor eye: left right
+    observer blind \{; threshold 1000; spread 1; guess 0%; }
+    """
+  outcome = rehearsal(design, "--observer blind --seed 7 --sessions 4")
+  expect outcome.stdout.lines().last_items(6) == [
+    "4 of 4 sessions didn't go as designed:",
+    "  `at most 1 in a row of stimulus` (line 13) was broken in 4 sessions, first with seed 7",
+    "  `never eye=left then eye=right` (line 20) was broken in 4 sessions, first with seed 7",
+    "  first never reached 100% correct in a pass in 4 sessions, first with seed 7",
+    "  one never reached 100% correct in a pass in 4 sessions, first with seed 7",
+    "  two never reached 100% correct in a pass in 4 sessions, first with seed 7",
+  ]
+}
+
+test "a wrong use of --sessions is refused by name" with scenarios {
+  outcome = rehearsal(
+    dim,
+    each(
+      "--observer keen --sessions {each("0", "-1", "1000001", "2.5", "many", "9".repeat(30), "")}",
+      "--responses - --sessions 2",
+      "--observer keen --responses - --sessions 2",
+      "--observer keen --seed {last_seed} --sessions 2",
+      "--observer keen --seed 18446744073708551617 --sessions 1000000",
+    ),
+  )
+  expect outcome.exit_code == 2 and outcome.stdout == "" and outcome.stderr.contains("--sessions")
+}
+
+test "the seeds may end at the last one" with scenarios {
+  outcome = rehearsal(dim, "--observer keen --seed 18446744073709551613 --sessions 3")
+  expect outcome.exit_code == 0
+  expect outcome.stdout.contains("seeds 18446744073709551613 to {last_seed}\n")
+}
