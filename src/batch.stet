@@ -3,7 +3,7 @@ import ./design { Design }
 import ./faults { Fault, Watcher }
 import ./observer { Observer }
 import ./seeded
-import ./session { Transcript }
+import ./session { Session, Transcript }
 
 pub type SessionCount = Int where 1 <= it <= 1_000_000
 
@@ -16,7 +16,7 @@ pub data Occurrences { sessions: Int, first_seed: u64 }
 
 pub type Batch {
   pub readonly first_seed: u64,
-  pub readonly sessions: Size = 0,
+  pub readonly lengths: List<Int> = [],  // The trials in each session, in the order of their seeds.
   pub readonly faulty_sessions: Size = 0,
   pub readonly faults: Map<Fault, Occurrences> = Map(),
 }
@@ -28,18 +28,20 @@ pub fn run(design: Design, observer: Observer, first_seed: u64, sessions: Sessio
   for at in 0..sessions {
     seed = batch.seed_at(at)
     var watcher = Watcher()
-    _ = with Transcript = edit watcher { seeded.simulate(design, observer, seed) }
-    batch.add(seed, watcher.faults)
+    finished = with Transcript = edit watcher { seeded.simulate(design, observer, seed) }
+    batch.add(seed, finished, watcher.faults)
   }
 
   batch
 }
 
+pub fn Batch.sessions(self) -> Size { @lengths.size }
+
 // The seed of the session at this position, counted from 0.
 pub fn Batch.seed_at(self, at: Size) -> u64 { @first_seed + u64(at) }
 
-fn Batch.add(edit self, seed: u64, found: Set<Fault>) {
-  @sessions += 1
+fn Batch.add(edit self, seed: u64, finished: Session, found: Set<Fault>) {
+  @lengths.push(finished.trials)
   if not found.is_empty() { @faulty_sessions += 1 }
   for fault in found {
     @faults.get_or_insert(fault, Occurrences { sessions: 0, first_seed: seed }).sessions += 1

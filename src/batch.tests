@@ -26,6 +26,13 @@ test "sessions that all go as designed get only a summary" with scenarios {
     stdout: """
       Rehearsal of 5 sessions with the observer keen, seeds 1 to 5
 
+      Length
+        session          trials  seed
+        shortest              7  1
+        median                7  1
+        95th percentile      10  3
+        longest              10  3
+
       Every session went as designed.
 
       """,
@@ -36,6 +43,13 @@ test "so does one session, even with the last seed" with scenarios {
   expect rehearsal(dim, "--observer keen --seed {last_seed} --sessions 1") == CommandResult {
     stdout: """
       Rehearsal of 1 session with the observer keen, seed 18446744073709551615
+
+      Length
+        session          trials  seed
+        shortest              9  18446744073709551615
+        median                9  18446744073709551615
+        95th percentile       9  18446744073709551615
+        longest               9  18446744073709551615
 
       Every session went as designed.
 
@@ -56,6 +70,13 @@ test "broken restrictions are listed, and then missed goals" with scenarios {
     exit_code: 1,
     stdout: """
       Rehearsal of 20 sessions with the observer fidget, seeds 3 to 22
+
+      Length
+        session          trials  seed
+        shortest              2  3
+        median                3  6
+        95th percentile       5  15
+        longest               7  19
 
       6 of 20 sessions didn't go as designed:
         `never side=right then side=right` (line 7) was broken in 4 sessions, first with seed 6

@@ -107,6 +107,6 @@ fn verdict(session: Session) -> Text {
     + found.map(problem => "\n  {problem}").join("")
 }
 
-fn section(title: Str, body: Str) -> Text {
+pub fn section(title: Str, body: Str) -> Text {
   "\n{title}\n" + body.lines().map(line => "  {line.trim_end()}\n").join("")
 }
