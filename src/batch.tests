@@ -33,6 +33,10 @@ test "sessions that all go as designed get only a summary" with scenarios {
         95th percentile      10  3
         longest              10  3
 
+      Thresholds
+        staircase  estimates  mean   SD        observer's true level  bias    worst seed
+        dim                5  0.295  0.044721  0.3                    -0.005  2
+
       Every session went as designed.
 
       """,
@@ -51,10 +55,70 @@ test "so does one session, even with the last seed" with scenarios {
         95th percentile       9  18446744073709551615
         longest               9  18446744073709551615
 
+      Thresholds
+        staircase  estimates  mean   SD  observer's true level  bias    worst seed
+        dim                1  0.225  -   0.3                    -0.075  18446744073709551615
+
       Every session went as designed.
 
       """,
   }
+}
+
+test "a figure that doesn't exist is a dash, and a missing threshold is left out" with scenarios {
+  design = """
+    factor eye: left right
+    staircase dim \{; start 0.4; range 0.2 1; steps 0.1; down 1; }
+    staircase gap \{; start 4; range 0 8; steps 1; down 1; }
+    staircase spare \{; start 1; range 0 2; steps 1; down 2; }
+    block eyes \{; cross eye; order fixed
+      block measure \{; show dim; repeat up to 3 until 2 reversals; }
+    }
+    block last \{; cross eye; show gap; order fixed; repeat up to 4 until 2 reversals; }
+    observer keen \{; threshold 0.2; threshold 4 when stimulus=gap
+      threshold 5 when stimulus=gap eye=left; spread 0.05; spread 1 when stimulus=gap; guess 0%
+    }
+    """
+  expect rehearsal(design, "--observer keen --seed 20 --sessions 6") == CommandResult {
+    exit_code: 1,
+    stdout: """
+      Rehearsal of 6 sessions with the observer keen, seeds 20 to 25
+
+      Length
+        session          trials  seed
+        shortest              9  21
+        median               10  20
+        95th percentile      12  23
+        longest              12  23
+
+      Thresholds
+        staircase  estimates  mean      SD        observer's true level  bias  worst seed
+        dim                5  0.26      0.022361  0.2                    0.06  23
+        gap                6  4.166667  1.080123  varies by condition    -     -
+        spare              0  -         -         never shown            -     -
+        Take care: dim ran into the end of its range in 3 sessions, first with seed 20.
+
+      6 of 6 sessions didn't go as designed:
+        measure never reached 2 reversals of every staircase in 6 sessions, first with seed 20
+
+      """,
+  }
+}
+
+// The cells of the first row of the table of thresholds.
+fn first_track(outcome: CommandResult) -> List<Text> {
+  outcome.stdout.lines()[11]
+    .split_text("  ")
+    .filter(it => not it.is_empty())
+    .map(it => copy it.trim())
+}
+
+test "a true level may be out of reach, or have no estimates beside it" with scenarios {
+  guessing = rehearsal(dim.replace("guess 0%", "guess 60%"), "--observer keen --sessions 3")
+  expect first_track(guessing)[4..] == ["no level gives that aim", "-", "-"]
+
+  brief = rehearsal(dim.replace("up to 40 until 4 reversals", "2"), "--observer keen --sessions 3")
+  expect first_track(brief) == ["dim", "0", "-", "-", "0.3", "-", "-"]
 }
 
 test "broken restrictions are listed, and then missed goals" with scenarios {

@@ -2,12 +2,18 @@
 import unicode
 import ./batch { Batch, Occurrences }
 import ./design { Design }
+import ./estimates { Estimates }
 import ./faults
 import ./lengths
-import ./summary { section }
+import ./level
+import ./observer { Observer }
+import ./summary { TrueLevel, section }
 
-pub fn text(design: Design, observer_name: Str, batch: Batch) -> Text {
-  title(observer_name, batch) + length(batch) + verdict(design, batch)
+pub fn text(design: Design, observer_name: Str, observer: Observer, batch: Batch) -> Text {
+  title(observer_name, batch)
+    + length(batch)
+    + thresholds(design, observer, batch)
+    + verdict(design, batch)
 }
 
 fn title(observer_name: Str, batch: Batch) -> Text {
@@ -30,6 +36,44 @@ fn length(batch: Batch) -> Text {
   }
 
   section("Length", unicode.format_table(rows, [:left, :right, :left]))
+}
+
+fn thresholds(design: Design, observer: Observer, batch: Batch) -> Text {
+  if design.tracks.is_empty() { return "" }
+
+  var rows: List<List<Text>> = [
+    ["staircase", "estimates", "mean", "SD", "observer's true level", "bias", "worst seed"],
+  ]
+  var cautions = ""
+  for at, track in design.tracks {
+    rows.push(row(track.name(), batch.estimates[at], summary.true_level(observer, design, track)))
+    if batch.cut_short.get(at) is some(occurrences) {
+      cautions.add(
+        "Take care: {track.name()} ran into the end of its range {how_often(occurrences)}.\n"
+      )
+    }
+  }
+
+  section("Thresholds", unicode.format_table(rows, [:left, :right]) + cautions)
+}
+
+fn row(name: Str, estimates: Estimates, true_level: TrueLevel) -> List<Text> {
+  mean = estimates.mean()
+  var bias: Text? = none, worst: Text? = none
+  if true_level is :at(truth) {
+    bias = mean.map(it => level.difference_text(it, truth))
+    worst = estimates.furthest_from(truth).map(it => "{it.seed}")
+  }
+
+  [
+    name,
+    "{estimates.count}",
+    mean.map(it => level.text(it)) else "-",
+    estimates.deviation().map(it => level.text(it)) else "-",
+    true_level.describe(),
+    bias else "-",
+    worst else "-",
+  ]
 }
 
 fn verdict(design: Design, batch: Batch) -> Text {

@@ -14,6 +14,13 @@ pub fn read(text: Str) -> Level? { Level.of(try Millionths.read(text)) }
 
 pub fn text(level: Millionths) -> Text { level.text().without_trailing_zeros() }
 
+// Writes `one - other`, which may be too large for a Millionths.
+pub fn difference_text(one: Millionths, other: Millionths) -> Text {
+  sign = if one < other { "-" } else { "" }
+  units = (i128(one.units) - other.units).abs()
+  "{sign}{units / 1_000_000}.{Int(units % 1_000_000).zero_pad(6)}".without_trailing_zeros()
+}
+
 test "a level is written without needless zeros" {
   expect text(0.25) == "0.25" and text(-30) == "-30" and text(0) == "0"
 }
@@ -22,4 +29,12 @@ test "what's written reads back" (level: Level) { expect read(text(level)) == le
 
 test "a level that would be rounded or doesn't fit is refused" {
   expect read(each("0.0000001", "1000000000000", "-1000000000000", "faint", "")) is none
+}
+
+test "a difference is written like a level" (one: Level, other: Level) {
+  expect difference_text(one, other) == text(one - other) and difference_text(one, one) == "0"
+}
+
+test "so is one that's too large for a Millionths" {
+  expect difference_text(-900_000_000_000.05, 9_000_000_000_000) == "-9900000000000.05"
 }

@@ -63,7 +63,7 @@ fn rehearse(options: Options) -> Bool {
 
   sessions = options.sessions else return rehearse_observer(design, name, observer, options.seed)
   finished = batch.run(design, observer, options.seed, sessions)
-  Console.print(batch_summary.text(design, name, finished))
+  Console.print(batch_summary.text(design, name, observer, finished))
   finished.faulty_sessions == 0
 }
 

@@ -2,7 +2,7 @@
 import unicode
 import ./conditions
 import ./design { Block, Design, Track }
-import ./level
+import ./level { Millionths }
 import ./observer { Observer }
 import ./session { Session }
 
@@ -76,7 +76,7 @@ fn thresholds(design: Design, session: Session, model: Observer?) -> Text {
       "{staircase.counted_reversals().size}",
       staircase.threshold().map(threshold => level.text(threshold)) else "too few reversals",
     ]
-    if model is some(observer) { row.push(true_level(observer, design, track)) }
+    if model is some(observer) { row.push(true_level(observer, design, track).describe()) }
     rows.push(row)
 
     if session.steps_cut_short[at] > 0 {
@@ -91,12 +91,23 @@ fn thresholds(design: Design, session: Session, model: Observer?) -> Text {
   )
 }
 
-fn true_level(observer: Observer, design: Design, track: Track) -> Text {
+pub type TrueLevel = at(Millionths) | never_shown | varies | out_of_reach
+
+pub fn true_level(observer: Observer, design: Design, track: Track) -> TrueLevel {
   aim = track.procedure.aim()
   levels = design.trials_of(track).map(values => observer.level_for(values, aim))
-  first = levels.first() else return "never shown"
-  if levels.any(it => it != first) { return "varies by condition" }
-  first.map(found => level.text(found)) else "no level gives that aim"
+  first = levels.first() else return :never_shown
+  if levels.any(it => it != first) { return :varies }
+  if first is some(found) { :at(found) } else { :out_of_reach }
+}
+
+pub fn TrueLevel.describe(self) -> Text {
+  match self {
+    :at(found) => level.text(found)
+    :never_shown => "never shown"
+    :varies => "varies by condition"
+    :out_of_reach => "no level gives that aim"
+  }
 }
 
 fn verdict(session: Session) -> Text {
