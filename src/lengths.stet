@@ -4,6 +4,18 @@
 // rounded up, where 0 is the first. Returns the position of the earliest session that's as long.
 pub fn find_percentile(lengths: [Int], percent: Int) -> Size {
   require not lengths.is_empty() and 0 <= percent <= 100
+  claim result < lengths.size and not lengths[..result].has(lengths[result])
+  claim if percent == 0 {
+    every length in lengths { length >= lengths[result] }
+  } else {
+    any at, length in lengths.sorted() {
+      length == lengths[result] and 100 * at < lengths.size * percent <= 100 * (at + 1)
+    }
+  }
+
+  claim if percent == 100 {
+    every length in lengths { length <= lengths[result] }
+  }
 
   place = max((lengths.size * percent).ceil_div(100), 1)
   lengths.find(lengths.sorted()[place - 1]) else panic("sorting adds no length")

@@ -217,7 +217,7 @@ pub fn Staircase.threshold(self) -> Level? {
 
 // Whether no level is nearer to the exact mean. Of two that are as near, it's the one further
 // from 0.
-spec fn is_rounded_mean(mean: Level, levels: [Level]) -> Bool {
+pub spec fn is_rounded_mean(mean: Level, levels: [Level]) -> Bool {
   total = levels.sum(level => level.units)
   twice_the_error = 2 * (mean.units * levels.size - total)
   if total < 0 {
