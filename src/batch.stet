@@ -6,6 +6,8 @@ import ./observer { Observer }
 import ./seeded
 import ./session { Session, Transcript }
 
+part batch_rules
+
 pub type SessionCount = Int where 1 <= it <= 1_000_000
 
 pub fn has_enough_seeds(first_seed: u64, sessions: SessionCount) -> Bool {
@@ -22,13 +24,42 @@ pub type Batch {
   pub readonly cut_short: Map<Size, Occurrences> = Map(),  // By the track's position.
   pub readonly faulty_sessions: Size = 0,
   pub readonly faults: Map<Fault, Occurrences> = Map(),
+  added: ProofOnly<List<Added>> = proof_only([]),
 }
+  // Rules 10 and 11: each figure is of just the sessions that were added, once each.
+  claim @lengths == @added.map(it => it.session.trials)
+  claim every track, own in @estimates { own.all == estimates_in(@added, track) }
+  claim every track: Size {
+    are_counted(@cut_short.get(track), seeds_cut_short(@added, track))
+  }
+  claim @faulty_sessions == @added.count(it => not it.faults.is_empty())
+  claim every fault: Fault { are_counted(@faults.get(fault), seeds_with(@added, fault)) }
 
 pub fn run(design: Design, observer: Observer, first_seed: u64, sessions: SessionCount) -> Batch {
   require has_enough_seeds(first_seed, sessions)
+  claim result.first_seed == first_seed and result.estimates.size == design.tracks.size
+
+  // Rules 9 and 10: each seed is simulated once, with the same design and observer, and added.
+  claim before seeded.simulate(its_design, its_observer, seed) {
+    identical(its_design, design)
+      and identical(its_observer, observer)
+      and seed == first_seed + seeded.simulate.calls.size
+  }
+
+  claim result.added.size == sessions and seeded.simulate.calls.size == sessions
+  claim every at, it in result.added {
+    it.seed == first_seed + at and identical(seeded.simulate.calls[at].result, some(it.session))
+  }
 
   var batch = Batch { first_seed, estimates: List.filled(design.tracks.size, Estimates()) }
   for at in 0..sessions {
+    invariant batch.first_seed == first_seed and batch.estimates.size == design.tracks.size
+    invariant batch.added.size == at and seeded.simulate.calls.size == at
+    invariant every done, it in batch.added {
+      it.seed == first_seed + done
+        and identical(seeded.simulate.calls[done].result, some(it.session))
+    }
+
     seed = batch.seed_at(at)
     var watcher = Watcher()
     finished = with Transcript = edit watcher { seeded.simulate(design, observer, seed) }
@@ -44,14 +75,40 @@ pub fn Batch.sessions(self) -> Size { @lengths.size }
 pub fn Batch.seed_at(self, at: Size) -> u64 { @first_seed + u64(at) }
 
 fn Batch.add(edit self, seed: u64, finished: Session, found: Set<Fault>) {
+  require finished.staircases.size == @estimates.size
+  claim identical(@added, old @added + [Added { seed, session: finished, faults: found }])
+  claim @first_seed == old @first_seed and @estimates.size == old @estimates.size
+
+  @added = proof_only(@added + [Added { seed, session: finished, faults: found }])
   @lengths.push(finished.trials)
   for at, staircase in finished.staircases {
+    invariant @estimates.size == old @estimates.size
+    invariant every track, own in @estimates {
+      own.all == estimates_in(if track < at { @added } else { old @added }, track)
+    }
+
+    invariant every track: Size {
+      are_counted(
+        @cut_short.get(track),
+        seeds_cut_short(if track < at { @added } else { old @added }, track),
+      )
+    }
+
     if staircase.threshold() is some(threshold) { @estimates[at].add(Estimate { threshold, seed }) }
     if finished.steps_cut_short[at] > 0 { note(edit @cut_short, at, seed) }
   }
 
   if not found.is_empty() { @faulty_sessions += 1 }
-  for fault in found { note(edit @faults, fault, seed) }
+  for fault in found {
+    invariant every other: Fault {
+      are_counted(
+        @faults.get(other),
+        seeds_with(if _rest.has(other) { old @added } else { @added }, other),
+      )
+    }
+
+    note(edit @faults, fault, seed)
+  }
 }
 
 fn note<K: Key + Copy + Owned>(edit counts: Map<K, Occurrences>, what: K, seed: u64) {
