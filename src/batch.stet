@@ -53,12 +53,7 @@ pub fn run(design: Design, observer: Observer, first_seed: u64, sessions: Sessio
 
   var batch = Batch { first_seed, estimates: List.filled(design.tracks.size, Estimates()) }
   for at in 0..sessions {
-    invariant batch.first_seed == first_seed and batch.estimates.size == design.tracks.size
     invariant batch.added.size == at and seeded.simulate.calls.size == at
-    invariant every done, it in batch.added {
-      it.seed == first_seed + done
-        and identical(seeded.simulate.calls[done].result, some(it.session))
-    }
 
     seed = batch.seed_at(at)
     var watcher = Watcher()

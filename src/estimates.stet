@@ -82,6 +82,8 @@ pub fn Estimates.deviation(self) -> Millionths? {
   scatter = @squares.mul_int(@count).sub(total.mul(total))
   pairs = Integer.from_int(@count).mul_int(@count - 1)
   root = rounded_root(scatter, pairs)
+
+  // The claim's fraction is this one with both parts multiplied by the count.
   prove squared_distances(@all, @count, @total) == @count * scatter.value()
   prove @count * @count * (@count - 1) == @count * pairs.value()
   proof scale_fraction(root, scatter.value(), pairs.value(), @count)
