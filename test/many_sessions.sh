@@ -1,5 +1,5 @@
 #!/bin/sh
-# Summarizes a thousand sessions of the example, with the built program.
+# Summarizes a thousand sessions of the example, and the most that are allowed of a short design.
 set -eu
 
 code=0
@@ -28,4 +28,45 @@ Thresholds
 169 of 1,000 sessions didn't go as designed:
   `at most 4 in a row of side` (line 35) was broken in 88 sessions, first with seed 11
   `never stimulus=-6 then stimulus=-6` (line 36) was broken in 97 sessions, first with seed 15
+END
+
+# This observer is always right above 0 and wrong below it, so every session is the same. Their
+# reversals are at -0.999999 and 999999999999, and each misses its goal.
+cat > design <<'END'
+staircase dim {
+  start 999999999999
+  range -1 999999999999
+  steps 999999999999.999999
+  down 1
+}
+block main {
+  show dim
+  repeat up to 3 until 3 reversals
+}
+observer sharp {
+  threshold 0
+  spread 0.000001
+  guess 0%
+}
+END
+code=0
+timeout 120 "$PROGRAM" design --observer sharp --seed 18446744073708551616 --sessions 1000000 > out ||
+  code=$?
+[ "$code" = 1 ] || { echo "expected 1, but got $code, where 124 is a timeout"; exit 1; }
+diff - out <<'END'
+Rehearsal of 1,000,000 sessions with the observer sharp, seeds 18446744073708551616 to 18446744073709551615
+
+Length
+  session          trials  seed
+  shortest              3  18446744073708551616
+  median                3  18446744073708551616
+  95th percentile       3  18446744073708551616
+  longest               3  18446744073708551616
+
+Thresholds
+  staircase  estimates  mean                 SD  observer's true level  bias                 worst seed
+  dim          1000000  499999999999.000001  0   0                      499999999999.000001  18446744073708551616
+
+1,000,000 of 1,000,000 sessions didn't go as designed:
+  main never reached 3 reversals of every staircase in 1,000,000 sessions, first with seed 18446744073708551616
 END
