@@ -43,6 +43,43 @@ A script is the words `correct`, `wrong` and `spoiled` (or `c`, `w` and `s`), on
 
 The exit code is 0 if the session went as designed. It's 1 if a restriction was broken, a block missed its goal or the script ran out, and 2 if the command line or a file is wrong. It's 101 if the output couldn't be written.
 
+## Many sessions at once
+With `--observer`, `--sessions N` runs N sessions with consecutive seeds from `--seed`, and prints only a summary. Each session is the one that its seed gives alone, so leave out `--sessions` to replay any seed that's named.
+
+    out/trials examples/contrast.trials --observer typical --sessions 1000
+
+```
+Rehearsal of 1,000 sessions with the observer typical, seeds 1 to 1000
+
+Length
+  session          trials  seed
+  shortest            151  35
+  median              196  4
+  95th percentile     238  91
+  longest             283  347
+
+Thresholds
+  staircase                       estimates  mean        SD        observer's true level  bias       worst seed
+  contrast[eye=left size=small]        1000  -26.919483  2.322527  -26.62367              -0.295813  984
+  contrast[eye=left size=large]        1000  -34.827608  2.437552  -34.62367              -0.203938  389
+  contrast[eye=right size=small]       1000  -26.932886  2.345653  -26.62367              -0.309216  987
+  contrast[eye=right size=large]       1000  -34.899119  2.327562  -34.62367              -0.275449  924
+  Take care: contrast[eye=left size=large] ran into the end of its range in 1 session, first with seed 842.
+  Take care: contrast[eye=right size=large] ran into the end of its range in 1 session, first with seed 462.
+
+169 of 1,000 sessions didn't go as designed:
+  `at most 4 in a row of side` (line 35) was broken in 88 sessions, first with seed 11
+  `never stimulus=-6 then stimulus=-6` (line 36) was broken in 97 sessions, first with seed 15
+```
+
+Sessions that didn't go as designed count in every figure. Wherever several seeds fit, the lowest is given.
+
+- **Length** counts spoiled trials. With the sessions sorted from the shortest, the median is at place N × 0.5 and the 95th percentile at N × 0.95, both rounded up.
+- **Thresholds** has a row for each track. `estimates` counts the sessions that gave it a threshold, and the others are left out of its figures. The SD divides by one less than their number, and both it and the mean are rounded to 6 decimals, with halves away from zero. `bias` is the printed mean less the true level, and `worst seed` gave the threshold furthest from that level. A figure that doesn't exist is `-`.
+- **The verdict** lists broken restrictions and then missed goals, each in the design's order. A session counts once in a line, however often that happened in it.
+
+The exit code is 0 if every session went as designed, and otherwise 1. It's 2 if N isn't a whole number from 1 to 1,000,000, if it's given with `--responses`, or if the last seed would pass 18446744073709551615.
+
 ## The language
 Each statement has a line of its own, and `#` starts a comment. Top-level blocks run in the order written. [examples/contrast.trials](examples/contrast.trials) is a whole experiment.
 
@@ -99,7 +136,7 @@ Its chance of being correct is `guess + (1 - guess - lapse) / (1 + exp((threshol
 | `lapse 2%`, `spoil 5%` | Optional. How often it misses a plain stimulus, and how often it spoils a trial. |
 
 ## What's proved, and what's tested
-The proofs start from a design that has been read, and end at the *transcript*: the record of trials and breaches that the printer is given. They hold for any order and any responses, but don't say that a session finishes, or never panics.
+The proofs start from a design that has been read, and end at the *transcript*: the record of trials and breaches that the printer is given. For `--sessions`, they go on to the summary's figures. They hold for any order and any responses, but don't say that a session finishes, or never panics.
 
 | Proved | Where the proof stops, and tests take over |
 |-|-|
@@ -110,9 +147,14 @@ The proofs start from a design that has been read, and end at the *transcript*: 
 | **Restrictions.** In a block at any depth, each condition that comes up is followed in the transcript by a breach of just those restrictions that it breaks, counting spoiled trials and earlier passes since the block was entered. A restriction covers just the conditions that its values pick out. The printer gives every breach a line that names it. | Reading a restriction's words. A breach's reason and trial number. That the shuffle is fair and avoids breaches, in its own pass and in later ones. The closing count of breaches, and the exit code. |
 | **Moves.** A staircase moves just when a streak is complete, fainter for correct answers and stronger for mistakes. It goes one whole step of the right size, or stops at the end of its range. | Printing the trial's row. |
 | **Reversals and thresholds.** Every change of direction, and nothing else, is a reversal. A track's reversals are those in the transcript, and the printer gives each a line with its number and level. The threshold is the correctly rounded mean of those that are left after `discard`, less the earliest if their number is odd. | The track's name in that line. The table of thresholds, with its aims and true levels. |
+| **Many sessions.** Each seed is run once, in turn, with the same design and observer. The figures take in each of those sessions once: its number of trials, and each threshold that it has, so a missing one is never a number. | That a seed gives the same session as it does alone, though both use one function. Counting a session's trials, and its steps that the range cut short. The limits on `--sessions`. |
+| **Their figures.** The mean and SD are correctly rounded, at any level. The worst seed is the lowest of those furthest from a given level. A percentile is the length at its place, with the earliest session that's as long. | True levels and the bias. Asking for the right percentiles, and printing the tables. |
+| **Their verdict.** Just the breaches and missed goals that are in a transcript are kept from it. Each is counted once for each session that it was kept from, with the first such seed, and sorting them loses none. | Giving each session a transcript of its own. The order of the lines, their words and the exit code. |
 
 The compiler checks that the program never reads the clock, an environment variable or the machine's random numbers. That a seed repeats its session is only tested.
 
 It's checked at run time that a staircase has a track for each trial that shows it, and that indexes and arithmetic stay in range. A failure there stops the program.
 
 The tests draw designs with nested blocks, several staircases, goals and restrictions, and run them on scripts that may run out. Every line that's printed, and the exit code, is compared with a plain model, which takes only the shuffled order from the output. Where a breach says that no order could have worked, the model tries them all, if at most 8 conditions were waiting. In passes that short, it also checks that no other ending would let more passes meet a lone restriction. Small plans are compared with all possible orders, for their breaches, their endings and where each condition falls, and plans of 32 trials with a full search. True levels are compared with the observer's curve on each trial of a drawn design.
+
+A summary of many sessions of a drawn design is compared with one that's worked out from what each of its seeds prints alone.
