@@ -176,6 +176,7 @@ fn check_summary(seed: u64) {
 }
 
 test "a summary agrees with the single rehearsals of its seeds" (seed: u64) with scenarios {
+  set_time_limit(120s)  // A few designs run to many thousands of trials.
   check_summary(seed)
 }
 
