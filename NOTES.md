@@ -1,7 +1,7 @@
 # Notes
 
 ## Open questions about the spec
-None.
+- What if the threshold plus the number after `from` is outside the staircase's range? The ticket says that the track starts at that level, and rule 5 that it never leaves its range. Rule 5 wins, so it starts at the nearer end, and the usual line gives that level. Should there be a warning too? There's none, since "Take care" counts moves, and starting isn't one.
 
 ## Rules that must always hold
 1. A response moves only the staircase that produced its trial.
@@ -15,6 +15,9 @@ None.
 9. Each session in a summary of many is exactly the one that its seed gives alone. Nothing carries over between sessions.
 10. In such a summary, every session counts exactly once, and a missing threshold never counts as a number.
 11. Such a summary reports every restriction that was broken and every goal that was missed, and no other.
+12. A track with `from` takes its start once in a session, just before its first trial, even if that's spoiled. Starting isn't a move or a reversal, and uses up no step size.
+13. Once a track has started, nothing that happens to the other staircase affects it.
+14. A design without `from` rehearses exactly as it did before there was such a line.
 
 ## Other rules
 - A restriction can name only what its own block crosses or shows. It holds across that block's passes.
@@ -31,6 +34,7 @@ None.
 - A spoiled trial doesn't end a streak. When it comes round again, it has its staircase's level at that time.
 - A reversal is at the level of the trial that caused it, and its move already takes the next step size.
 - A step that the range cuts short, even to nothing, still counts as a move in that direction. The summary warns of these, which doesn't change the exit code.
+- Staircases may name each other in `from`, directly or through others. Whichever is shown first finds no threshold, and uses its own `start`.
 - A threshold needs at least two reversals after those discarded, and is rounded to 6 decimals, with halves away from zero.
 - A staircase with no threshold doesn't change the exit code, even if it was never shown. The table of thresholds says that it has none.
 - `until 8 reversals` counts only those made since the block was last entered. Only a block that shows trials can have a goal.
