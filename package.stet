@@ -5,3 +5,4 @@ limits src/main.stet
   may read args
   only src/main may use files
   only src/trial may use src/staircase.Staircase.record
+  only src/trial may use src/staircase.Staircase.begin

@@ -4,6 +4,10 @@ import ./response { Response }
 
 pub type Step = Level where it > 0
 
+// What a `from` line says: the position in the session of the track whose threshold it takes, and
+// what it adds to that.
+pub data Origin { track: Size, offset: Level }
+
 pub data Procedure {
   start: Level,
   lowest: Level,
@@ -12,6 +16,7 @@ pub data Procedure {
   down: Int,          // This many correct answers in a row make the stimulus fainter.
   up: Int,            // This many mistakes in a row make it stronger.
   discard: Int,       // The estimate leaves out this many reversals at the start.
+  origin: Origin? = none,
 } where lowest <= start <= highest, steps.size >= 1, down >= 1, up >= 1, discard >= 0
 
 // The chance of a correct answer at which the staircase is as likely to go down as up.
@@ -48,8 +53,12 @@ pub data Move {
 // A trial that wasn't spoiled, as its staircase saw it.
 pub data Answer { level: Level, response: Response, move: Move? }
 
+// Where a staircase with an origin started, and the threshold that the origin had then.
+pub data Start { level: Level, threshold: Level? }
+
 pub type Staircase {
   pub readonly procedure: Procedure,
+  pub readonly start: Start? = none,
   pub readonly level: Level,
   pub readonly direction: Direction? = none,
   pub readonly reversals: List<Level> = [],
@@ -60,8 +69,10 @@ pub type Staircase {
   claim @procedure.lowest <= @level <= @procedure.highest
   claim 0 <= @correct_streak < @procedure.down and 0 <= @wrong_streak < @procedure.up
 
-  // Only its answers change it, so nothing can reset it or nudge it between trials.
-  claim @level == level_after(@procedure.start, @answers)
+  // Once it has started, only its answers change it, so nothing can reset it or nudge it between
+  // trials.
+  claim if @procedure.origin is not none and @start is none { @answers.is_empty() }
+  claim @level == level_after(@start?.level else @procedure.start, @answers)
     and @direction == direction_after(@answers)
   claim @correct_streak == streak_of(:correct, @answers)
     and @wrong_streak == streak_of(:wrong, @answers)
@@ -85,15 +96,38 @@ spec fn streak_of(response: Response, answers: [Answer]) -> Int {
 
 pub fn Staircase.new(take procedure: Procedure) -> Staircase {
   claim result.level == old procedure.start and result.reversals.is_empty()
-  claim result.procedure == old procedure and result.direction is none
+  claim result.procedure == old procedure and result.start is none and result.direction is none
   claim result.correct_streak == 0 and result.wrong_streak == 0 and result.answers.is_empty()
 
   Staircase { level: procedure.start, procedure }
 }
 
+// Whether it has an origin, and has yet to take its start from it.
+pub fn Staircase.is_waiting(self) -> Bool { @procedure.origin is not none and @start is none }
+
+// Where it would start now among these staircases, or none if it isn't waiting to.
+pub fn Staircase.start_due(self, all: [Staircase]) -> Start? {
+  if @start is not none { return none }
+  origin = try @procedure.origin
+  threshold = all[origin.track].threshold()
+    else return Start { level: @procedure.start, threshold: none }
+
+  // Rule 5 holds for the first level too.
+  wanted = threshold + origin.offset
+  Start { level: wanted.clamp(@procedure.lowest, @procedure.highest), threshold }
+}
+
+pub fn Staircase.begin(edit self, start: Start) {
+  require @is_waiting() and @procedure.lowest <= start.level <= @procedure.highest
+
+  @start = start
+  @level = start.level
+}
+
 // Takes in the response to a trial at the current level, and returns the move that it caused.
 pub fn Staircase.record(edit self, response: Response) -> Move? {
-  claim @procedure == old @procedure
+  require not @is_waiting()
+  claim @procedure == old @procedure and @start == old @start
   claim if response == :spoiled { result is none and identical(self, old self) }
   claim if response != :spoiled {
     has_taken(old self, [Answer { level: old @level, response, move: result }], self)

@@ -64,11 +64,50 @@ test "the mean is rounded half away from zero" {
 
 test "a threshold lies among the reversals" (procedure: Procedure, responses: List<Response>) {
   var staircase = Staircase(procedure)
+  if staircase.is_waiting() {
+    staircase.begin(Start { level: procedure.highest, threshold: none })
+  }
+
   for response in responses { _ = staircase.record(response) }
   if staircase.threshold() is some(threshold) {
     expect staircase.reversals.any(level => level <= threshold)
     expect staircase.reversals.any(level => level >= threshold)
   }
+}
+
+fn follower(offset: Level) -> Staircase {
+  Staircase(Procedure { ..two_down, origin: Origin { track: 1, offset } })
+}
+
+// The second of these has a threshold of 3.5.
+fn others() -> List<Staircase> { [after(two_down, "ccccwcc"), after(two_down, "ccccwccw")] }
+
+test "a start is the origin's threshold plus the offset, as far as the range allows" {
+  (offset, level): (Level, Level) = each(
+    (0, 3.5),
+    (-1.25, 2.25),
+    (8.5, 12),
+    (8.500001, 12),
+    (-3.500001, 0),
+    (999_999_999_999.999999, 12),
+    (-999_999_999_999.999999, 0),
+  )
+  expect follower(offset).start_due(others()) == Start { level, threshold: 3.5 }
+}
+
+test "if the origin has no threshold, nothing is added to its own start" {
+  early = [after(two_down, "ccccwcc"), after(two_down, "ccccw")]
+  expect follower(1).start_due(early) == Start { level: 10, threshold: none }
+}
+
+test "starting happens once, and isn't a move or a reversal" {
+  expect Staircase(two_down).start_due(others()) is none
+
+  var staircase = follower(1)
+  staircase.begin(Start { level: 4.5, threshold: 3.5 })
+  expect staircase.start_due(others()) is none
+  expect staircase.record(:wrong)
+    == Move { direction: :stronger, to: 8.5, reversal: none, is_cut_short: false }
 }
 
 test "the aims are those of Levitt's 1971 table" {

@@ -2,12 +2,18 @@
 import ./level { Level }
 import ./pass { Pass }
 import ./response { Response }
-import ./staircase { Move, Staircase }
+import ./staircase { Move, Staircase, Start }
 
 // Where a condition's level comes from. A staircase is known by its position in the session's list.
 pub type Source = constant(Level) | staircase(Size)
 
-pub data Trial { condition: Size, level: Level, response: Response, move: Move? }
+pub data Trial {
+  condition: Size,
+  start: Start?,  // Only the first trial of a staircase with an origin has this.
+  level: Level,
+  response: Response,
+  move: Move?,
+}
 
 // Presents the next condition of the pass. `respond` is given that condition and its level, and may
 // fail, as when a script runs out.
@@ -26,25 +32,31 @@ pub fn run<E>(
   claim if succeeds { result.condition == (old pass).next() }
 
   claim if succeeds and sources[result.condition] is :constant(constant) {
-    result.level == constant and result.move is none
+    result.level == constant and result.start is none and result.move is none
   }
 
-  // A staircase sets its trial's level, and takes the response. No other is touched.
+  // A staircase starts if it's waiting to, sets its trial's level, and takes the response. No other
+  // is touched.
   claim if succeeds {
     every at, before in old staircases {
       if sources[result.condition] == :staircase(at) {
-        result.level == before.level
-          and (staircases[at], result.move) == after(before, result.response)
+        result.start == before.start_due(old staircases)
+          and result.level == started(before, result.start).level
+          and (staircases[at], result.move) == after(started(before, result.start), result.response)
       } else {
         identical(staircases[at], before)
       }
     }
   }
 
-  // A spoiled trial moves no staircase, and still has to be done.
+  // A spoiled trial moves no staircase, though it may start its own, and still has to be done.
   claim if succeeds {
     if result.response == :spoiled {
-      identical(staircases, old staircases)
+      result.move is none
+        and (every at, before in old staircases {
+          spec is_own = sources[result.condition] == :staircase(at)
+          identical(staircases[at], if is_own { started(before, result.start) } else { before })
+        })
         and pass.completed() == (old pass).completed()
         and pass.waiting().has(result.condition)
     } else {
@@ -53,19 +65,33 @@ pub fn run<E>(
   }
 
   condition = pass.queue[pass.done]
+  start = match sources[condition] {
+    :constant(_) => none
+    :staircase(at) => staircases[at].start_due(staircases)
+  }
+
   level = match sources[condition] {
     :constant(constant) => constant
-    :staircase(at) => staircases[at].level
+    :staircase(at) => start?.level else staircases[at].level
   }
 
   response = respond(condition, level)
   move = match sources[condition] {
     :constant(_) => none
-    :staircase(at) => staircases[at].record(response)
+    :staircase(at) => {
+      if start is some(due) { staircases[at].begin(due) }
+      staircases[at].record(response)
+    }
   }
 
   if response == :spoiled { pass.put_back_next() } else { pass.complete_next() }
-  Trial { condition, level, response, move }
+  Trial { condition, start, level, response, move }
+}
+
+spec fn started(before: Staircase, start: Start?) -> Staircase {
+  var staircase = before
+  if start is some(due) { staircase.begin(due) }
+  staircase
 }
 
 spec fn after(before: Staircase, response: Response) -> (Staircase, Move?) {
