@@ -6,7 +6,7 @@ import ./level { Level, Percent }
 import ./observer { Exception, Observer, Varying }
 import ./outline { Body, Statement }
 import ./restriction { Restriction, Rule }
-import ./staircase { Procedure, Step }
+import ./staircase { Origin, Procedure, Step }
 
 part language_blocks, language_observers, language_restrictions, language_staircases
 
@@ -18,7 +18,7 @@ type Declared {
   block_names: Set<Text> = Set(),
 }
 
-data DeclaredStaircase { per: List<Text>, tracks: List<Size> }
+data DeclaredStaircase { per: List<Text>, tracks: List<Size>, from: Statement? }
 
 pub fn parse(text: Str) -> Design {
   file = Statement { line: 1, keyword: "design", arguments: [], body: outline.read(text) }
@@ -27,6 +27,7 @@ pub fn parse(text: Str) -> Design {
   var declared = Declared {}
   for statement in body.all("factor") { declared.add_factor(statement) }
   for statement in body.all("staircase") { declared.add_staircase(statement) }
+  for name in declared.staircases.keys() { declared.add_origins(name) }
 
   var blocks = List<Block>()
   for statement in body.all("block") { blocks.push(declared.block(statement, [])) }

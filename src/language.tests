@@ -125,6 +125,40 @@ test "mistakes in staircases" {
     == "10: `contrast` runs per `side`, which isn't crossed here"
 }
 
+// The staircase `fine` has these lines, which start at line 2, and `coarse` is written below it.
+fn with_fine(lines: Str) -> Text {
+  """
+    staircase fine \{; {lines}; start 1; range 0 1; steps 1; down 1; }
+    staircase coarse \{; per side eye; start 1; range 0 1; steps 1; down 1; }
+    factor eye: l r; factor side: l r; factor size: s m; block b \{; show 1; }
+    """
+}
+
+test "each track takes from the one whose values it shares, in whatever order they're listed" {
+  (line, offset): (Str, Level) = each(("from coarse", 0), ("from coarse plus -1.5", -1.5))
+  tracks = parsed(with_fine("{line}; per {each("eye size side", "side eye")}")).tracks
+  for track in tracks {
+    expect (track.procedure.origin is none) == (track.staircase == "coarse")
+    origin = track.procedure.origin else continue
+    expect origin.offset == offset
+    expect tracks[origin.track].name()
+      == "coarse[side={track.values["side"]} eye={track.values["eye"]}]"
+  }
+}
+
+test "mistakes in `from`, even in a staircase that's never shown" {
+  expect mistake(with_fine("from rough plus 0.1")) == "2: there's no staircase named `rough`"
+  expect mistake(with_fine("from fine")) == "2: `fine` can't start from its own threshold"
+  expect mistake(with_fine("from coarse; per size side"))
+    == "2: `coarse` runs per `eye`, but `fine` doesn't"
+  expect mistake(with_fine("from coarse; from coarse")) == "3: `from` was already given, on line 2"
+  expect mistake(with_fine("from coarse plus 0.0000001"))
+    == "2: expected a number of up to 12 digits and 6 decimals, but found `0.0000001`"
+  expect mistake(
+    with_fine("from {each("", "coarse 1", "coarse plus", "coarse minus 1", "coarse plus 1 2")}")
+  ) == "2: write this as in `from coarse` or `from coarse plus 0.1`"
+}
+
 test "mistakes in nesting" {
   expect block_mistake("show 1; block c \{; show 1; }")
     == "4: a block that shows trials can't have blocks inside it too"

@@ -12,7 +12,7 @@ fn Declared.add_staircase(edit self, statement: Statement) {
     fail statement.mistake("there's already a staircase named `{name}`")
   }
 
-  body = statement.inside(["start", "range", "steps", "down", "up", "discard", "per"])
+  body = statement.inside(["start", "range", "steps", "down", "up", "discard", "per", "from"])
   procedure = read_procedure(body)
 
   var per = List<Factor>()
@@ -28,7 +28,44 @@ fn Declared.add_staircase(edit self, statement: Statement) {
     @tracks.push(Track { staircase: name, values: combination.values, procedure })
   }
 
-  @staircases[name] = DeclaredStaircase { per: per.map(factor => factor.name), tracks }
+  from = body.optional("from")
+  @staircases[name] = DeclaredStaircase { per: per.map(factor => factor.name), tracks, from }
+}
+
+// Follows a staircase's `from` line, which may name one that's written below it. Each track takes
+// from the one whose values it shares.
+fn Declared.add_origins(edit self, name: Str) {
+  own = @staircases[name]
+  line = own.from else return
+  (other_name, offset) = read_from(line)
+  other =
+    @staircases.get(other_name) else fail line.mistake("there's no staircase named `{other_name}`")
+  if other_name == name {
+    fail line.mistake("`{name}` can't start from its own threshold")
+  }
+
+  if other.per.first_where(factor => not own.per.has(factor)) is some(factor) {
+    fail line.mistake("`{other_name}` runs per `{factor}`, but `{name}` doesn't")
+  }
+
+  by_values = Map.of(other.tracks, at => (values_of(@tracks[at], other.per), at))
+  for at in own.tracks {
+    track = by_values[values_of(@tracks[at], other.per)]
+    @tracks[at].procedure.origin = Origin { track, offset }
+  }
+}
+
+fn values_of(track: Track, factors: [Text]) -> List<Text> {
+  factors.map(factor => track.values[factor])
+}
+
+// Returns the staircase that's named, and the number to add.
+fn read_from(line: Statement) -> (Text, Level) {
+  match line.arguments {
+    [name] => (name, 0)
+    [name, "plus", number] => (name, line.level(number))
+    else => fail line.expected("from coarse` or `from coarse plus 0.1")
+  }
 }
 
 // A value has one track, however often it comes up.
