@@ -3,6 +3,7 @@ import unicode
 import ./conditions { Factor }
 import ./level
 import ./session { Breach, Cause, Ending, Event, Presentation, Transcript }
+import ./staircase { Start }
 import ./trial { Trial }
 
 data Column { factor: Text, width: Int }
@@ -27,7 +28,7 @@ pub Printer is Transcript {
             line.contains("reversal {number} of {track} at {level.text(shown.trial.level)}")
           }
       } else {
-        Console.print.calls.size == 1
+        Console.print.calls.size == if shown.trial.start is none { 1 } else { 2 }
       }
     }
 
@@ -54,12 +55,24 @@ fn Printer.print_trial(self, shown: Presentation) {
   Console.print(
     @row("{shown.number}", "{shown.pass}", factor => shown.values[factor], at, outcome(trial))
   )
+  if trial.start is some(start) { Console.print(start_line(shown, start)) }
   if trial.move is some(move) and move.reversal is some(number) {
     track = shown.track else panic("only a staircase moves")
     Console.print(
       "{remark_indent}reversal {number} of {track} at {at}, turning {move.direction.name}"
     )
   }
+}
+
+fn start_line(shown: Presentation, start: Start) -> Text {
+  track = shown.track else panic("only a staircase starts")
+  origin = shown.origin else panic("only a track with an origin has a start")
+  reason = match start.threshold {
+    some(threshold) => "from the threshold of {origin}, {level.text(threshold)}"
+    none => "since {origin} has no threshold yet"
+  }
+
+  "{remark_indent}{track} starts at {level.text(start.level)}, {reason}"
 }
 
 fn breach_line(breach: Breach) -> Text {

@@ -25,7 +25,8 @@ pub data Presentation {
   pass: Int,
   values: Values,
   source: Source,
-  track: Text?,  // The name of the track that set the level, unless it was constant.
+  track: Text?,   // The name of the track that set the level, unless it was constant.
+  origin: Text?,  // If the trial has a start, the name of the track whose threshold it asked for.
   trial: Trial,
 }
 
@@ -370,6 +371,7 @@ fn Session.present(
   source = run.sources[trial.condition]
   @count(block, source, trial)
   track = if source is :staircase(at) { some(@tracks[at].name()) } else { none }
+  origin = if trial.start is not none { @origin_name(source) } else { none }
   values = run.values[trial.condition]
   Transcript.add(depth, :presented(Presentation {
     number: @trials,
@@ -377,11 +379,17 @@ fn Session.present(
     values,
     source,
     track,
+    origin,
     trial,
   }))
 
   @note_order(block, depth, edit run.history, trial.condition, "trial {@trials}", cause)
   trial
+}
+
+fn Session.origin_name(self, source: Source) -> Text? {
+  :staircase(at) = source else return none
+  @tracks[at].procedure.origin.map(origin => @tracks[origin.track].name())
 }
 
 fn Session.count(edit self, block: Block, source: Source, trial: Trial) {
