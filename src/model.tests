@@ -107,11 +107,17 @@ fn check_reason(block: Block, planned: Planned, reason: Str) {
   }
 }
 
+// A track's levels are in millionths, since it may start at a threshold.
+const million = 1_000_000
+
+fn level_text(millionths: Int) -> Text { "{F64(millionths) / 1e6}" }
+
 data Track {
   name: Text,
   staircase: Staircase,
   words: Words,  // Its trials are those that have all of these.
   level: Int,
+  was_shown: Bool = false,
   since_move: List<Answer> = [],
   moves: List<Int> = [],
   turns: List<Int> = [],
@@ -123,8 +129,12 @@ fn tracks_of(staircase: Staircase) -> List<Track> {
     name: if words.is_empty() { staircase.name } else { "{staircase.name}[{words.join(" ")}]" },
     staircase,
     words: words + ["stimulus={staircase.name}"],
-    level: staircase.start,
+    level: staircase.start * million,
   })
+}
+
+fn Track.within_range(self, level: Int) -> Int {
+  level.clamp(@staircase.lowest * million, @staircase.highest * million)
 }
 
 // Returns the end of the trial's line, and the line for a reversal.
@@ -141,15 +151,16 @@ fn Track.answer(edit self, answer: Answer) -> (Text, Text?) {
   var reversal: Text? = none
   if @moves.last() == -sign {
     @turns.push(@level)
-    reversal = "reversal {@turns.size} of {@name} at {@level}, turning {turning}"
+    reversal = "reversal {@turns.size} of {@name} at {level_text(@level)}, turning {turning}"
   }
 
   @moves.push(sign)
   @since_move = []
   before = @level
-  wanted = before + sign * @staircase.steps[min(@turns.size, @staircase.steps.size - 1)]
-  @level = wanted.clamp(@staircase.lowest, @staircase.highest)
-  change = if @level == before { " stays at {@level}" } else { " {turning}, to {@level}" }
+  wanted = before + sign * million * @staircase.steps[min(@turns.size, @staircase.steps.size - 1)]
+  @level = @within_range(wanted)
+  now = level_text(@level)
+  change = if @level == before { " stays at {now}" } else { " {turning}, to {now}" }
   if @level == wanted { return (change, reversal) }
   @cut_short += 1
   ("{change}, the end of its range", reversal)
@@ -162,15 +173,21 @@ const aims: [[Str; 3]; 3] = [
   ["79.4%", "60.4%", "50.0%"],
 ]
 
-fn Track.summary(self) -> Text {
+fn Track.averaged(self) -> List<Int> {
   var kept = copy @turns[min(@staircase.discard, @turns.size)..]
   if kept.size % 2 == 1 { _ = kept.remove(0) }
-  estimate = if kept.is_empty() {
-    "too few reversals"
-  } else {
-    "{(F64(kept.sum() * 1_000_000) / F64(kept.size)).round() / 1_000_000.0}"
-  }
+  kept
+}
 
+fn Track.threshold(self) -> Int? {
+  kept = @averaged()
+  if kept.is_empty() { return none }
+  (F64(kept.sum()) / F64(kept.size)).round().to_int()
+}
+
+fn Track.summary(self) -> Text {
+  kept = @averaged()
+  estimate = @threshold().map(level_text) else "too few reversals"
   "{@name} {aims[@staircase.down - 1][@staircase.up - 1]} {@turns.size} {kept.size} {estimate}"
 }
 
@@ -316,16 +333,32 @@ fn Model.row_start(self, pass: Int, words: Words) -> Text {
   "{@trials} {pass} {values(words).join(" ")} "
 }
 
-fn Model.trial(edit self, row_start: Str, words: Words, answer: Answer) {
-  track = @track_for(words)
-  level = if track is some(at) { "{@tracks[at].level}" } else { values(words)[words.size - 1] }
-  if answer == :spoiled {
-    return @prints("{row_start}{level} spoiled back in the queue")
-  }
+// Readies a track for a trial, and returns the line for its start if it takes one now.
+fn Model.start(edit self, at: Size) -> Text? {
+  if replace(edit @tracks[at].was_shown, true) { return none }
+  own = copy @tracks[at]
+  from = try own.staircase.from
+  other = @tracks.first_where(
+    it => it.staircase.name == from.staircase
+      and has_all(own.words + ["stimulus={from.staircase}"], it.words)
+  ) else panic("it has the other's factors")
+  threshold = other.threshold()
+    else return "{own.name} starts at {own.staircase.start}, since {other.name} has no threshold yet"
+  level = own.within_range(threshold + from.plus * million)
+  @tracks[at].level = level
+  "{own.name} starts at {level_text(level)}, from the threshold of {other.name}, {level_text(threshold)}"
+}
 
-  at = track else return @prints("{row_start}{level} {answer.name}")
-  (change, reversal) = @tracks[at].answer(answer)
-  @prints("{row_start}{level} {answer.name}{change}")
+fn Model.trial(edit self, row_start: Str, words: Words, answer: Answer) {
+  response = if answer == :spoiled { "spoiled back in the queue" } else { answer.name }
+  at = @track_for(words)
+    else return @prints("{row_start}{values(words)[words.size - 1]} {response}")
+
+  start = @start(at)
+  level = level_text(@tracks[at].level)
+  (change, reversal) = if answer == :spoiled { ("", none) } else { @tracks[at].answer(answer) }
+  @prints("{row_start}{level} {response}{change}")
+  if start is some(line) { @prints(line) }
   if reversal is some(line) { @prints(line) }
 }
 
@@ -451,6 +484,11 @@ test "the first 150 shapes agree with it on every run" with scenarios {
 test "a block with one restriction on a lopsided factor agrees with it" with scenarios {
   seed = u64(each(0..200))
   check_session(sketch.draw_lopsided(seed), draw_script(seed), seed)
+}
+
+test "staircases that start from each other agree with it" with scenarios {
+  seed = u64(each(0..200))
+  check_session(sketch.draw_linked(seed), draw_script(seed), seed)
 }
 
 type Few = Int where 1 <= it <= 3

@@ -8,6 +8,8 @@ pub type Words = List<Text>
 // Each choice is such a word, with its weight.
 pub data Factor { name: Text, choices: List<(Text, Int)> }
 
+pub data From { staircase: Text, plus: Int }
+
 pub data Staircase {
   name: Text,
   per: List<Factor>,
@@ -18,6 +20,7 @@ pub data Staircase {
   down: Int,
   up: Int,
   discard: Int,
+  from: From? = none,
 }
 
 pub type Rule = run(limit: Int, of: Words) | ban(first: Words, second: Words)
@@ -50,11 +53,38 @@ pub fn draw(seed: u64) -> Sketch {
   pen.factor("eye", ["left", "right"])
   pen.factor("side", ["left", "right"])
   pen.factor("size", ["small", "medium", "large"].first_items(pen.rng.between(1, 3)))
-  pen.staircase("dim")
-  pen.staircase("fade")
+  pen.linked_staircases(["dim", "fade"], 0.4)
 
   var blocks = List<Block>()
   for _ in 0..pen.rng.between(1, 2) { blocks.push(pen.block([], pen.rng.below(3))) }
+  Sketch { text: pen.lines.join("\n"), staircases: pen.staircases, blocks }
+}
+
+// Staircases that mostly start from each other. The first block shows just one of them, for long
+// enough that it often has thresholds, which go on changing in the blocks after it.
+pub fn draw_linked(seed: u64) -> Sketch {
+  var pen = Pen { rng: random.new(seed) }
+  pen.factor("eye", ["left", "right"])
+  pen.factor("side", ["left", "right"])
+  pen.linked_staircases(["dim", "fade", "blur"], 0.8)
+
+  first = pen.staircases.filter_map(it => it.from?.staircase).first() else "dim"
+  passes = pen.rng.between(5, 15)
+  pen.lines += ["block first \{", "cross eye side", "show {first}", "repeat {passes}", "}"]
+  var blocks: List<Block> = [
+    Block {
+      name: "first",
+      factors: pen.factors + [Factor { name: "stimulus", choices: [("stimulus={first}", 1)] }],
+      copies: 1,
+      passes,
+      goal: none,
+      is_fixed: false,
+      restrictions: [],
+      children: [],
+      shuffles_children: false,
+    },
+  ]
+  for _ in 0..3 { blocks.push(pen.block([], pen.rng.below(2))) }
   Sketch { text: pen.lines.join("\n"), staircases: pen.staircases, blocks }
 }
 
@@ -62,7 +92,7 @@ pub fn draw(seed: u64) -> Sketch {
 // where the end of one pass can leave too little room in the next.
 pub fn draw_lopsided(seed: u64) -> Sketch {
   var pen = Pen { rng: random.new(seed) }
-  pen.staircase("dim")
+  pen.staircase("dim", [], none)
   rare = ["invalid", "neutral"].first_items(pen.rng.between(1, 2))
   weight = rare.size + pen.rng.between(1, 4)
   pen.lines.push("factor cue: valid*{weight} {rare.join(" ")}")
@@ -127,12 +157,27 @@ fn Pen.factor(edit self, name: Str, values: [Str]) {
 
 fn names(factors: [Factor]) -> Text { factors.map(it => it.name).join(" ") }
 
-fn Pen.staircase(edit self, name: Str) {
+// Each may start from another, above or below it, that has no `per` factor which it lacks.
+fn Pen.linked_staircases(edit self, titles: [Str], chance_of_from: F64) {
+  var pers = Map<Text, List<Factor>>()
+  for title in titles { pers[title] = @some_of(@factors, 0, 3) }
+  for title, per in pers {
+    others = titles.filter(it => it != title and pers[it].all(factor => per.has(factor)))
+    var from: From? = none
+    if @rng.chance(chance_of_from) and @rng.choice(others) is some(other) {
+      from = From { staircase: other, plus: @rng.between(-3, 3) }
+    }
+
+    @staircase(title, per, from)
+  }
+}
+
+fn Pen.staircase(edit self, name: Str, per: [Factor], from: From?) {
   lowest = @rng.between(-20, 0)
   highest = lowest + @rng.between(1, 30)
   drawn = Staircase {
     name,
-    per: @some_of(@factors, 0, 3),
+    per,
     start: @rng.between(lowest, highest),
     lowest,
     highest,
@@ -140,6 +185,7 @@ fn Pen.staircase(edit self, name: Str) {
     down: @rng.between(1, 3),
     up: @count(),
     discard: @rng.below(3),
+    from,
   }
 
   @lines += ["staircase {name} \{", "start {drawn.start}", "range {lowest} {highest}"]
@@ -147,6 +193,10 @@ fn Pen.staircase(edit self, name: Str) {
   if drawn.up != 1 { @lines.push("up {drawn.up}") }
   if drawn.discard != 0 { @lines.push("discard {drawn.discard}") }
   if not drawn.per.is_empty() { @lines.push("per {names(drawn.per)}") }
+  if from is some(it) {
+    @lines.push("from {it.staircase}{if it.plus == 0 { "" } else { " plus {it.plus}" }}")
+  }
+
   @lines.push("}")
   @staircases.push(drawn)
 }
@@ -222,4 +272,5 @@ fn Pen.selection(edit self, factors: [Factor], chance_of_value: F64) -> Words {
 
 test "every sketch is a valid design" (seed: u64) {
   expect language.parse(draw(seed).text) succeeds
+  expect language.parse(draw_linked(seed).text) succeeds
 }
