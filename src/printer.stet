@@ -32,6 +32,14 @@ pub Printer is Transcript {
       }
     }
 
+    // Rule 12: so does every start.
+    claim if event is :presented(shown) and shown.trial.start is some(start) {
+      shown.track is some(track)
+        and any Console.print(line) returned _ {
+          line.contains("{track} starts at {level.text(start.level)}")
+        }
+    }
+
     match event {
       :began(title, factors) => {
         @columns = factors.map(column_for)

@@ -8,7 +8,7 @@ import ./pass { Pass }
 import ./planner
 import ./response { Subject }
 import ./restriction { History, Restriction, ends_in_breach }
-import ./staircase { Answer, Staircase, has_taken }
+import ./staircase { Answer, Staircase, Start, has_started, has_taken }
 import ./trial { Source, Trial }
 
 part session_rules
@@ -69,6 +69,12 @@ pub fn run(design: Design, take rng: random.Rng) -> Session {
   claim result.staircases.size == design.tracks.size
   claim every at, track in design.tracks {
     has_taken(Staircase(track.procedure), answers_to(at), result.staircases[at])
+  }
+
+  // Rules 12 and 13: just a track with an origin has a start, which its first trial announces, and
+  // which never changes. From there on, its level follows from its own answers.
+  claim every at, track in design.tracks {
+    has_started(Staircase(track.procedure), starts_of(at), result.staircases[at])
   }
 
   staircases = design.tracks.map(track => Staircase(track.procedure))
@@ -364,6 +370,16 @@ fn Session.present(
 
   claim Subject.respond.calls.size == 1
 
+  // Rule 12: a start is from the staircases as they stand just before its trial, which has its
+  // level.
+  claim before Transcript.add(_, event) {
+    if event is :presented(shown) and shown.source is :staircase(at) {
+      (old @staircases).get(at) is some(own)
+        and shown.trial.start == own.start_due(old @staircases)
+        and shown.trial.level == (shown.trial.start?.level else own.level)
+    }
+  }
+
   trial = trial.run(edit pass, edit @staircases, run.sources, (condition, level) => {
     Subject.respond(run.values[condition], level) else fail OutOfResponses {}
   })
@@ -413,7 +429,7 @@ fn Session.note_order(
   cause: Cause,
 ) {
   claim is_within(depth)
-  claim every track: Int { answers_to(track).is_empty() }
+  claim every track: Int { answers_to(track).is_empty() and starts_of(track).is_empty() }
   claim turns(depth).is_empty()
   claim history.seen == old history.seen + [condition]
   claim marks(depth) == breaches_due(block.restrictions, history.seen)

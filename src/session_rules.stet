@@ -133,11 +133,26 @@ spec fn answers_in(event: Event, track: Int) -> [Answer] {
   }
 }
 
-// Each staircase has taken in the answers that the transcript has for its own track, and no others.
+// For each trial whose level came from this track, even a spoiled one, the start that it announced.
+spec fn starts_of(track: Int) -> [Start?] {
+  Transcript.add.calls.flat_map(call => starts_in(call.args.event, track))
+}
+
+spec fn starts_in(event: Event, track: Int) -> [Start?] {
+  if event is :presented(shown) and shown.source is :staircase(at) and at == track {
+    [shown.trial.start]
+  } else {
+    []
+  }
+}
+
+// Each staircase has taken in the start and the answers that the transcript has for its own track,
+// and no others.
 spec fn follows_transcript(before: Session, after: Session) -> Bool {
   identical(after.tracks, before.tracks)
     and after.staircases.size == before.staircases.size
     and every at, staircase in after.staircases {
       has_taken(before.staircases[at], answers_to(at), staircase)
+        and has_started(before.staircases[at], starts_of(at), staircase)
     }
 }

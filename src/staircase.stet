@@ -107,18 +107,40 @@ pub fn Staircase.is_waiting(self) -> Bool { @procedure.origin is not none and @s
 
 // Where it would start now among these staircases, or none if it isn't waiting to.
 pub fn Staircase.start_due(self, all: [Staircase]) -> Start? {
+  claim (result is not none) == @is_waiting()
+  claim if result is some(start) {
+    @procedure.origin is some(origin)
+      and all.get(origin.track) is some(other)
+      and start.threshold == other.threshold()
+      and is_start_for(@procedure, origin.offset, start)
+  }
+
+  // Rule 5: no threshold or offset can start it outside its range.
+  claim if result is some(start) { @procedure.lowest <= start.level <= @procedure.highest }
+
   if @start is not none { return none }
   origin = try @procedure.origin
   threshold = all[origin.track].threshold()
     else return Start { level: @procedure.start, threshold: none }
-
-  // Rule 5 holds for the first level too.
   wanted = threshold + origin.offset
   Start { level: wanted.clamp(@procedure.lowest, @procedure.highest), threshold }
 }
 
+// Whether the level is the threshold plus the offset, or the end of the range that this is beyond.
+// With no threshold, it's the procedure's own start.
+spec fn is_start_for(procedure: Procedure, offset: Level, start: Start) -> Bool {
+  threshold = start.threshold else return start.level == procedure.start
+  wanted = threshold.units + offset.units
+  if wanted < procedure.lowest.units { return start.level == procedure.lowest }
+  if wanted > procedure.highest.units { return start.level == procedure.highest }
+  start.level.units == wanted
+}
+
 pub fn Staircase.begin(edit self, start: Start) {
   require @is_waiting() and @procedure.lowest <= start.level <= @procedure.highest
+
+  // Rule 12: it isn't a move or a reversal, so it uses up no step size.
+  claim identical(self, Staircase { ..old self, start, level: start.level })
 
   @start = start
   @level = start.level
@@ -266,6 +288,18 @@ pub spec fn has_taken(before: Staircase, answers: [Answer], after: Staircase) ->
   after.procedure == before.procedure
     and after.answers == before.answers + answers
     and after.reversals == before.reversals + reversals_among(answers)
+}
+
+// Whether a staircase took its start as these trials say, each of which has a start or none. One
+// that was waiting takes it at the first of them, and none ever takes a second.
+pub spec fn has_started(before: Staircase, trials: [Start?], after: Staircase) -> Bool {
+  is_due = before.is_waiting() and not trials.is_empty()
+  trials.count(start => start is not none) == (if is_due { 1 } else { 0 })
+    and if is_due {
+      after.start is not none and after.start == trials[0]
+    } else {
+      after.start == before.start
+    }
 }
 
 spec fn reversals_among(answers: [Answer]) -> [Level] {
