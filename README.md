@@ -122,8 +122,16 @@ With several restrictions, a pass looks ahead for each by itself, and the search
 | `up 1` | This many mistakes in a row make it stronger. Optional, and 1 by default. |
 | `discard 2` | Optional. The estimate leaves out this many reversals at the start. |
 | `per eye size` | Optional. Runs a separate track for each combination of these factors. |
+| `from coarse plus 0.1` | Optional. Starts at another staircase's threshold plus this level, which may be negative. `from coarse` adds 0. |
 
 The threshold is the mean level of the remaining reversals, less the earliest if their number is odd. A track carries on through all the blocks that show it. A staircase may have at most 1,000,000 tracks, even if it's never shown, and one with more is refused at its first line.
+
+With `from coarse`, a track takes its start just before its first trial, from the threshold that `coarse` has at that moment. If there's none yet, it uses its own `start`, which is still required, with nothing added. A start that would be outside the `range` is at its nearer end. This happens once in a session, even if that trial is spoiled, and nothing that happens to `coarse` afterward affects the track. Starting isn't a move or a reversal, uses up no step size, and doesn't change the exit code. One of these is printed under the trial's row:
+
+    fine starts at 0.35, from the threshold of coarse, 0.25
+    fine starts at 0.8, since coarse has no threshold yet
+
+Each track takes from the one whose `per` values it shares, so `fine[size=small eye=left]` takes from `coarse[eye=left]`. `coarse` may be written above or below. The `from` line is refused, even if its staircase is never shown, if there's no staircase of that name, if it names its own staircase, or if `coarse` has a `per` factor that this one lacks.
 
 ### `observer NAME { … }`
 Its chance of being correct is `guess + (1 - guess - lapse) / (1 + exp((threshold - level) / spread))`. The summary sets each estimate beside the level at which this curve really reaches the staircase's aim, such as 70.7% for `down 2`, or says that this level differs between the staircase's trials.
@@ -140,7 +148,8 @@ The proofs start from a design that has been read, and end at the *transcript*: 
 
 | Proved | Where the proof stops, and tests take over |
 |-|-|
-| **Own staircase.** A trial that shows a staircase uses a track of that name, all of whose `per` values it has. One that shows a constant has that level. Over the whole session, a track takes in the answers to its own trials, in order, and no others. Nothing else changes its level, direction or streaks, so a spoiled trial moves none. | Making one track for each combination of `per` values. Handing an outer block's values to the blocks inside. |
+| **Own staircase.** A trial that shows a staircase uses a track of that name, all of whose `per` values it has. One that shows a constant has that level. Over the whole session, a track takes in the answers to its own trials, in order, and no others. Once it has started, nothing else changes its level, direction or streaks, so a spoiled trial moves none. | Making one track for each combination of `per` values. Handing an outer block's values to the blocks inside. |
+| **Starts.** A track with `from` takes a start at its first trial, even a spoiled one, and never again, and no other track takes one. That trial's level is the other track's threshold at that moment plus the number, kept within the range, or its own `start` if there's no threshold. Starting changes no direction, streak or reversal. The printer gives each start a line with its level. | Reading `from`, refusing its mistakes, and pairing each track with the one whose values it shares. The names and the threshold in that line, and its place. |
 | **True record.** Each trial in the transcript has what the subject was shown and what they answered, and a completed block leaves none out. | Reading a script, and the model observer. |
 | **Balance.** In a completed block, at any depth, every pass has each condition exactly its count of times, not counting spoiled trials. There are as many passes as declared, unless the block has a goal. Crossing gives each combination its copies times its weights, and no other comes up. | Reading the factors, weights and copies that are crossed, and refusing a factor that is crossed twice. Running every top-level block, and every inner block for each outer condition. When a goal is met. The balance tables. |
 | **Size.** Crossing is refused just when its copies times its weights come to more than 1,000,000, and what it makes never adds up to more. | Reading those numbers, however long. Leaving out the weights for a staircase's tracks. The message and its line. |
@@ -153,8 +162,8 @@ The proofs start from a design that has been read, and end at the *transcript*: 
 
 The compiler checks that the program never reads the clock, an environment variable or the machine's random numbers. That a seed repeats its session is only tested.
 
-It's checked at run time that a staircase has a track for each trial that shows it, and that indexes and arithmetic stay in range. A failure there stops the program.
+It's checked at run time that a staircase has a track for each trial that shows it, that one with `from` has started before it takes an answer, and that indexes and arithmetic stay in range. A failure there stops the program.
 
-The tests draw designs with nested blocks, several staircases, goals and restrictions, and run them on scripts that may run out. Every line that's printed, and the exit code, is compared with a plain model, which takes only the shuffled order from the output. Where a breach says that no order could have worked, the model tries them all, if at most 8 conditions were waiting. In passes that short, it also checks that no other ending would let more passes meet a lone restriction. Small plans are compared with all possible orders, for their breaches, their endings and where each condition falls, and plans of 32 trials with a full search. True levels are compared with the observer's curve on each trial of a drawn design.
+The tests draw designs with nested blocks, several staircases that may start from each other, goals and restrictions, and run them on scripts that may run out. Every line that's printed, and the exit code, is compared with a plain model, which takes only the shuffled order from the output. Where a breach says that no order could have worked, the model tries them all, if at most 8 conditions were waiting. In passes that short, it also checks that no other ending would let more passes meet a lone restriction. Small plans are compared with all possible orders, for their breaches, their endings and where each condition falls, and plans of 32 trials with a full search. True levels are compared with the observer's curve on each trial of a drawn design.
 
 A summary of many sessions of a drawn design is compared with one that's worked out from what each of its seeds prints alone.
