@@ -144,26 +144,36 @@ Its chance of being correct is `guess + (1 - guess - lapse) / (1 + exp((threshol
 | `lapse 2%`, `spoil 5%` | Optional. How often it misses a plain stimulus, and how often it spoils a trial. |
 
 ## What's proved, and what's tested
-The proofs start from a design that has been read, and end at the *transcript*: the record of trials and breaches that the printer is given. For `--sessions`, they go on to the summary's figures. They hold for any order and any responses, but don't say that a session finishes, or never panics.
+The proofs cover what happens between reading a design and printing the results. They're about the *transcript*, the program's own record of a session, and about the figures for `--sessions`. They hold for any order of trials and any responses, but don't say that a session finishes, or that the program never crashes.
 
-| Proved | Where the proof stops, and tests take over |
+For every rule below, these jobs are only tested:
+- **Reading** the command line, the design and the script, and refusing their mistakes.
+- **Simulating** the model observer, and working out aims, true levels and the bias.
+- **Printing** the rows, tables and verdict, and choosing the exit code. It's proved that each start, reversal and breach gets a line, but not where that line goes, or that its names and numbers are written out correctly.
+
+A *track* is a staircase, or with `per`, its copy for one combination of values. A *breach* is a place where the order breaks a restriction.
+
+| Proved | Only tested |
 |-|-|
-| **Own staircase.** A trial that shows a staircase uses a track of that name, all of whose `per` values it has. One that shows a constant has that level. Over the whole session, a track takes in the answers to its own trials, in order, and no others. Once it has started, nothing else changes its level, direction or streaks, so a spoiled trial moves none. | Making one track for each combination of `per` values. Handing an outer block's values to the blocks inside. |
-| **Starts.** A track with `from` takes a start at its first trial, even a spoiled one, and never again, and no other track takes one. That trial's level is the other track's threshold at that moment plus the number, kept within the range, or its own `start` if there's no threshold. Starting changes no direction, streak or reversal. The printer gives each start a line with its level. | Reading `from`, refusing its mistakes, and pairing each track with the one whose values it shares. The names and the threshold in that line, and its place. |
-| **True record.** Each trial in the transcript has what the subject was shown and what they answered, and a completed block leaves none out. | Reading a script, and the model observer. |
-| **Balance.** In a completed block, at any depth, every pass has each condition exactly its count of times, not counting spoiled trials. There are as many passes as declared, unless the block has a goal. Crossing gives each combination its copies times its weights, and no other comes up. | Reading the factors, weights and copies that are crossed, and refusing a factor that is crossed twice. Running every top-level block, and every inner block for each outer condition. When a goal is met. The balance tables. |
-| **Size.** Crossing is refused just when its copies times its weights come to more than 1,000,000, and what it makes never adds up to more. | Reading those numbers, however long. Leaving out the weights for a staircase's tracks. The message and its line. |
-| **Restrictions.** In a block at any depth, each condition that comes up is followed in the transcript by a breach of just those restrictions that it breaks, counting spoiled trials and earlier passes since the block was entered. A restriction covers just the conditions that its values pick out. The printer gives every breach a line that names it. | Reading a restriction's words. A breach's reason and trial number. That the shuffle is fair and avoids breaches, in its own pass and in later ones. The closing count of breaches, and the exit code. |
-| **Moves.** A staircase moves just when a streak is complete, fainter for correct answers and stronger for mistakes. It goes one whole step of the right size, or stops at the end of its range. | Printing the trial's row. |
-| **Reversals and thresholds.** Every change of direction, and nothing else, is a reversal. A track's reversals are those in the transcript, and the printer gives each a line with its number and level. The threshold is the correctly rounded mean of those that are left after `discard`, less the earliest if their number is odd. | The track's name in that line. The table of thresholds, with its aims and true levels. |
-| **Many sessions.** Each seed is run once, in turn, with the same design and observer. The figures take in each of those sessions once: its number of trials, and each threshold that it has, so a missing one is never a number. | That a seed gives the same session as it does alone, though both use one function. Counting a session's trials, and its steps that the range cut short. The limits on `--sessions`. |
-| **Their figures.** The mean and SD are correctly rounded, at any level. The worst seed is the lowest of those furthest from a given level. A percentile is the length at its place, with the earliest session that's as long. | True levels and the bias. Asking for the right percentiles, and printing the tables. |
-| **Their verdict.** Just the breaches and missed goals that are in a transcript are kept from it. Each is counted once for each session that it was kept from, with the first such seed, and sorting them loses none. | Giving each session a transcript of its own. The order of the lines, their words and the exit code. |
+| **Own staircase.** A trial takes its level from the constant that it shows, or from a track of its staircase whose `per` values it has. A track takes in the answers to its own trials, in order, and no others. Once it has started, nothing else changes it, so a spoiled trial moves none. | Making one track for each combination of `per` values. Handing an outer block's values to the blocks inside. |
+| **Starts.** A track with `from` takes its start once, at its first trial, even a spoiled one. It starts at the other track's threshold at that moment plus the number, kept within the range, or at its own `start` if there's no threshold. Starting isn't a move or a reversal. A track without `from` uses its own `start`. | Choosing which of the other staircase's tracks to start from. |
+| **Moves.** A staircase moves exactly when a streak is complete, fainter for correct answers and stronger for mistakes. It goes one whole step of the right size, or stops at the end of its range. | Counting the steps that the range cut short, for "Take care". |
+| **Reversals and thresholds.** Every change of direction, and nothing else, is recorded as a reversal. The threshold is the correctly rounded mean of those left after `discard`, less the earliest if their number is odd. | |
+| **True record.** Each recorded trial has what the subject was shown and what they answered, and a completed block leaves none out. | |
+| **Balance.** In a completed block, at any depth, every pass has each combination as often as its copies times its weights, and no other. Spoiled trials don't count. There are as many passes as declared, unless the block has a goal. | Running every top-level block, and every inner block for each outer condition. Deciding whether a goal was met. The counts in the balance tables. |
+| **Size.** A pass is too large exactly when its crossing, weights and copies come to more than 1,000,000 entries. | The same limit on a staircase's tracks. |
+| **Restrictions.** In a block at any depth, every breach is recorded, and nothing else is. That counts spoiled trials, and earlier passes since the block was entered. A restriction covers just the conditions that its values pick out. | That the shuffle is fair, and avoids breaches in its own pass and in later ones. A breach's reason and trial number. The closing count of breaches. |
+| **Many sessions.** Each seed is run once, in turn, with the same design and observer. Each session's length and thresholds go into the figures once, and a missing threshold never counts as a number. | That a seed gives the same session as it does alone. Counting a session's trials. |
+| **Figures for many sessions.** The mean and SD are correctly rounded, at any level. The worst seed is the lowest of those furthest from the level that they're compared with. A percentile is the length at its place, with the lowest seed that's as long. | Comparing with the true level, and asking for the right percentiles. |
+| **Verdict on many sessions.** Two parts are proved. Every breach and missed goal in a transcript is picked out, and nothing else. Each that's handed on is counted once for its session, with the first seed that had it. | Handing each session's own breaches and missed goals on to be counted. So "Every session went as designed" rests partly on tests. |
 
 The compiler checks that the program never reads the clock, an environment variable or the machine's random numbers. That a seed repeats its session is only tested.
 
-It's checked at run time that a staircase has a track for each trial that shows it, that one with `from` has started before it takes an answer, and that indexes and arithmetic stay in range. A failure there stops the program.
+While it runs, the program checks that each trial of a staircase has a track, that a track with `from` has started before it takes an answer, and that indexes and arithmetic stay in range. If a check fails, it stops.
 
-The tests draw designs with nested blocks, several staircases that may start from each other, goals and restrictions, and run them on scripts that may run out. Every line that's printed, and the exit code, is compared with a plain model, which takes only the shuffled order from the output. Where a breach says that no order could have worked, the model tries them all, if at most 8 conditions were waiting. In passes that short, it also checks that no other ending would let more passes meet a lone restriction. Small plans are compared with all possible orders, for their breaches, their endings and where each condition falls, and plans of 32 trials with a full search. True levels are compared with the observer's curve on each trial of a drawn design.
-
-A summary of many sessions of a drawn design is compared with one that's worked out from what each of its seeds prints alone.
+The tests make up designs with nested blocks, goals, restrictions and staircases that start from each other, and compare the program with simpler ways to get the same answers:
+- Every printed line, and the exit code, is compared with a plain model, which takes only the shuffled order from the output. The scripts may run out.
+- Where at most 8 conditions are waiting, the model tries every order. That checks a breach which says that no order could have worked, and that no other ending would let more passes meet a lone restriction.
+- Shuffles of small passes are compared with all possible orders, for their breaches, their endings and where each condition falls. Passes of 32 trials are compared with a full search.
+- True levels are compared with the observer's curve on each trial.
+- A summary of many sessions is compared with one that's worked out from what each of its seeds prints alone.
