@@ -40,3 +40,24 @@ These follow README.md or NOTES.md, or aren't ruled out by them, but could hurt 
 4. **A restriction isn't checked between runs of an inner block.** With `at most 1 in a row of side` in a block that runs for each eye, the sides were right, left, left, right, and nothing was reported. The owner has settled this in NOTES.md. It matters only if the volunteer has no break there.
 5. **`--sessions` is slow where restrictions conflict.** Cross two factors of two values, with `copies 10`, `repeat 5` and `at most 1 in a row` of each. No order meets both. 1,000 sessions of these 200 trials took 224 s, with nothing printed meanwhile, against 2 s for examples/contrast.trials, whose sessions are as long.
 6. **A staircase with very many tracks is slow to show.** Three passes took 0.5 s with 5,000 tracks, and 9 s with 20,000. The limit is 1,000,000, which wasn't tried.
+
+## 2027-01-08, of 53b18aa
+A second review of the same code, of what the first didn't try. No new bug was found. The first review's bug and choices still stand.
+
+### What was tried
+- About 5,800 drawn blocks with one to three restrictions, `never` among them, against a full search at every trial. Some had spoiled trials, and some had blocks inside. No pass had a breach that it could have avoided, and a lone restriction always got the best ending. With several, 14 of 2,868 got a worse one (choice 4).
+- How often the value changes at each place of a restricted pass of 40 to 600 trials, against the exact chances. The fairness of `blocks shuffled`, and whether neighboring seeds are alike.
+- The observer's answers in 3,600,000 trials against its curve, with exceptions, lapses and spoiling. The true level against long staircases, for eight pairs of `down` and `up`.
+- The example design on 300 seeds, against the program as it was before `from`.
+- Keywords as names, names in other scripts, odd scripts of responses, repeated options, folders as files, and a closed output.
+- Passes of up to 4,000 trials with several restrictions and `spoil 5%`, which took at most 14 s. 1,000 interleaved staircases, 20,000 blocks, 5,000 exceptions, an outer pass of 1,000,000 entries, and 1,000,000 tracks that are never shown.
+
+### For the owner to decide
+These follow README.md or NOTES.md, or aren't ruled out by them, but could hurt a user.
+
+1. **With `order fixed`, weights and copies together put the rare value at the front.** With `factor cue: valid*3 invalid`, take a block with `cross cue`, `show 1`, `copies 20` and `order fixed`. Its first 40 trials alternate, and its last 40 are all valid. So the cue is 50% valid and then 100%, though the pass is balanced and "went as designed". With `repeat 20` in place of `copies 20`, every four trials have one invalid. NOTES.md says that copies are dealt out in rounds, and says nothing of weights. Should each round be one whole weighted copy?
+2. **A script with no end prints nothing, and fills the memory.** `yes c | trials examples/quick.trials --responses -` is a natural way to ask for a volunteer who's always right. The session needs 20 responses, but after 3 s it had 2 GB and had printed nothing, and I stopped it. `echo 'c*1000'` works. Counting the responses that are left over needs the script's end, so should there be a limit on its size?
+3. **`--sessions` doesn't show that `from` often had no threshold to take.** With the two staircases in sibling blocks under `blocks shuffled`, 57 of 100 sessions fell back on `start`. Their thresholds are pooled with the rest, under "Every session went as designed". The ticket asks for no new lines there, but a lab that reads only the summary won't learn of it.
+4. **Two restrictions that can be met together are broken even in 8 trials.** This is the first review's choice 1, in a design small enough to search in full. With `factor side: left right` and `factor size: small large`, take `cross side size`, `show 1`, `repeat 2`, `at most 2 in a row of size` and `never side=left size=large then size=small`. With nothing spoiled, 163 of seeds 1 to 1,000 break one, and the others meet both.
+5. **A rounded share can seem to contradict the verdict.** With `copies 44`, `repeat up to 1 until 80% correct` and the script `c*35 w*9`, the balance table says 80%, and the verdict "never reached 80% correct in a pass". Both are right, since it's 79.5%. Likewise, 199 of 200 is shown as 100%.
+6. **Two allowed designs are slow, though far larger than a lab's.** A factor with `blank*500000` and 500,000 other values took 4 min, with nothing spoiled and no restriction, against 1.5 s for as many trials with even weights. With 5,000 of each it's instant. A pass of 2,000 trials with 1,000 `never` lines and `spoil 5%` took 56 s.
