@@ -801,3 +801,25 @@ test "a track doesn't start if the script runs out before its first trial" with 
   outcome = scripted(coarse_then_fine, "c c w c")
   expect outcome.exit_code == 1 and lines_with(outcome, "starts at").is_empty()
 }
+
+test "a # in a list of values is refused, and doesn't drop the rest" with scenarios {
+  (factor, word) = each(("note: A C# D", "C#"), ("note: red #00ff00 blue", "#00ff00"))
+  outcome = scripted("factor {factor}; block main \{; cross note; show 1; order fixed; }", "c c c")
+  expect outcome == refusal(1, "in `{word}`, # needs a space on each side to begin a comment")
+}
+
+test "a line of comment, the text in a comment and a script may have a # anywhere" with scenarios {
+  design = """
+    #Notes, with C# left out
+      ## still a comment
+    factor note: A B # not C# or #00ff00
+    block main \{ #
+      cross note\t# a tab is a space
+      show 1
+      order fixed
+    }
+    """
+  plain = "factor note: A B; block main \{; cross note; show 1; order fixed; }"
+  outcome = scripted(design, "c w#a slip\n")
+  expect outcome == scripted(plain, "c w") and outcome.exit_code == 0
+}
