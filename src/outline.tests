@@ -45,3 +45,38 @@ test "no kind of line break lets a comment hide the statement after it" {
 test "a comment may have marks of direction, and end with a stray CR" {
   expect read("show 1 # \u{200F}why\r\r\n").size == 1
 }
+
+type Piece = word | hash | colon | space | tab | no_break_space
+
+table spelling(piece: Piece) -> Str {
+  :word           => "C"
+  :hash           => "#"
+  :colon          => ":"
+  :space          => " "
+  :tab            => "\t"
+  :no_break_space => "\u{A0}"
+}
+
+fn spelled(pieces: [Piece]) -> Text { pieces.map(it => spelling(it)).join("") }
+
+fn is_space(piece: Piece) -> Bool { piece is :space | :tab | :no_break_space }
+
+test "a statement loses only a comment whose # stands alone, and any other # is refused" (
+  before: List<Piece>,
+  after: List<Piece>,
+) {
+  code = [Piece.word] + before.filter(it => it != :hash)
+  (opening, closing) = each(("", ""), ("block b \{\n", "\r\n}"))
+  text = "{opening}{spelled(code)}#{spelled(after)}{closing}"
+
+  from = if code.find_last_where(is_space) is some(at) { at + 1 } else { 0 }
+  to = after.find_where(is_space) else after.size
+  if from == code.size and to == 0 {
+    expect read(text) == read("{opening}{spelled(code)}{closing}")
+  } else {
+    word = "`{spelled(code[from..])}#{spelled(after[..to])}`"
+    expect read(text) fails Mistake { line, message }
+      and line == opening.lines().size + 1
+      and message.contains(word)
+  }
+}
