@@ -18,6 +18,7 @@
 12. A track with `from` takes its start once in a session, just before its first trial, even if that's spoiled. Starting isn't a move or a reversal, and uses up no step size.
 13. Once a track has started, nothing that happens to the other staircase affects it.
 14. A design without `from` rehearses exactly as it did before there was such a line.
+15. A `#` that touches a word never silently drops part of a statement.
 
 ## Other rules
 - A restriction can name only what its own block crosses or shows. It holds across that block's passes.

@@ -81,7 +81,9 @@ Sessions that didn't go as designed count in every figure. Wherever several seed
 The exit code is 0 if every session went as designed, and otherwise 1. It's 2 if N isn't a whole number from 1 to 1,000,000, if it's given with `--responses`, or if the last seed would pass 18446744073709551615.
 
 ## The language
-Each statement has a line of its own, and `#` starts a comment. Top-level blocks run in the order written. [examples/contrast.trials](examples/contrast.trials) is a whole experiment.
+Each statement has a line of its own, and `#` starts a comment. After a statement, that `#` needs a space before it, and a space or the line's end after it. Otherwise the line is refused, so `C#` or `#00ff00` can't silently cut a list short. A line that's only a comment, the text inside a comment and a script may have a `#` anywhere.
+
+Top-level blocks run in the order written. [examples/contrast.trials](examples/contrast.trials) is a whole experiment.
 
 A level is a number in your own unit, with up to 6 decimals, and lower is fainter. Steps are added and subtracted, so for logarithmic steps, write levels in dB or log units.
 

@@ -17,6 +17,7 @@ pub fn read(text: Str) -> List<Statement> {
     line = index + 1
     var words = split_words(line, source)
     if words.is_empty() { continue }
+    check_comment(line, source)
 
     if words == ["}"] {
       head = open.pop() else fail Mistake { line, message: "this } has nothing to close" }
@@ -51,6 +52,13 @@ pub fn read(text: Str) -> List<Statement> {
 
   if open.last() is some(unclosed) { fail unclosed.mistake("this \{ is never closed") }
   current
+}
+
+// After a statement, a `#` that touches a word may be meant as part of it, as in `C#` or `#00ff00`.
+fn check_comment(line: Int, source: Str) {
+  if unicode.words(source).first_where(it => it.has('#')) is some(word) and word != "#" {
+    fail Mistake { line, message: "in `{word}`, # needs a space on each side to begin a comment" }
+  }
 }
 
 // Splits a line at its spaces, and drops its comment. A colon or a brace is a word by itself.
