@@ -823,3 +823,43 @@ test "a line of comment, the text in a comment and a script may have a # anywher
   outcome = scripted(design, "c w#a slip\n")
   expect outcome == scripted(plain, "c w") and outcome.exit_code == 0
 }
+
+const steady_observer: Str = "observer o \{; threshold 0.3; spread 0.05; guess 50%; }"
+
+test "two restrictions on 8 trials are met together, whatever the seed" with scenarios {
+  design = """
+    factor side: left right; factor size: small large
+    block main \{; cross side size; show 1; repeat 2
+      at most 2 in a row of size; never side=left size=large then size=small
+    }
+    {steady_observer}
+    """
+  expect rehearsal(design, "--observer o --sessions 1000") == CommandResult {
+    stdout: """
+      Rehearsal of 1,000 sessions with the observer o, seeds 1 to 1000
+
+      Length
+        session          trials  seed
+        shortest              8  1
+        median                8  1
+        95th percentile       8  1
+        longest               8  1
+
+      Every session went as designed.
+
+      """,
+  }
+}
+
+test "so are two that leave three passes of 16 hardly any orders" with scenarios {
+  design = """
+    factor side: left right; factor cue: valid*3 invalid
+    block main \{; cross side cue; {each("show 1", "block inner \{; show 1; }")}; copies 2; repeat 3
+      at most 1 in a row of side; at most 3 in a row of cue
+    }
+    {steady_observer}
+    """
+  outcome = rehearsal(design, "--observer o --sessions 100")
+  expect lines_with(outcome, "longest") == ["longest              48  1"]
+  expect outcome.stdout.ends_with("\nEvery session went as designed.\n") and outcome.exit_code == 0
+}
