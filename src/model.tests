@@ -80,10 +80,10 @@ fn search(block: Block, from: Planned, later: Int, edit dead_ends: Set<(Planned,
   false
 }
 
-// What has come up since the pass was planned leaves as many passes able to meet a lone restriction
+// What has come up since the pass was planned leaves as many passes able to meet the restrictions
 // as there were then.
 fn check_look_ahead(block: Block, pass: Int, planned: Planned, now: Planned) {
-  if block.is_fixed or block.restrictions.size != 1 or deal(block).size > most_to_search { return }
+  if block.is_fixed or block.restrictions.is_empty() or not is_small(block) { return }
 
   for later in 1..=block.passes - pass {
     if not can_meet(block, now, later) {
@@ -93,17 +93,20 @@ fn check_look_ahead(block: Block, pass: Int, planned: Planned, now: Planned) {
   }
 }
 
-// A longer pass has too many orders to try.
-const most_to_search = 8
+// The sizes within which restrictions are met together. A larger pass has too many orders to try.
+fn is_small(block: Block) -> Bool {
+  deal(block).size <= 16 and combinations(block.factors).size <= 8
+}
 
 fn check_reason(block: Block, planned: Planned, reason: Str) {
   if block.is_fixed {
     expect reason == "the order is fixed"
   } else if reason == "no order was found that meets the restrictions together" {
     expect block.restrictions.size > 1
+    if is_small(block) { expect not can_meet(block, planned, 0) }
   } else {
     expect reason == "no order of the rest of the pass could meet every restriction"
-    if planned.waiting.size <= most_to_search { expect not can_meet(block, planned, 0) }
+    if is_small(block) or planned.waiting.size <= 8 { expect not can_meet(block, planned, 0) }
   }
 }
 
@@ -484,6 +487,12 @@ test "the first 150 shapes agree with it on every run" with scenarios {
 test "a block with one restriction on a lopsided factor agrees with it" with scenarios {
   seed = u64(each(0..200))
   check_session(sketch.draw_lopsided(seed), draw_script(seed), seed)
+}
+
+test "a small block with several restrictions agrees with it" with scenarios {
+  seed = u64(each(0..200))
+  script = draw_script(seed)
+  check_session(sketch.draw_tangled(seed), each(script, script.filter(it => it != :spoiled)), seed)
 }
 
 test "staircases that start from each other agree with it" with scenarios {

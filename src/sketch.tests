@@ -95,25 +95,52 @@ pub fn draw_lopsided(seed: u64) -> Sketch {
   pen.staircase("dim", [], none)
   rare = ["invalid", "neutral"].first_items(pen.rng.between(1, 2))
   weight = rare.size + pen.rng.between(1, 4)
-  pen.lines.push("factor cue: valid*{weight} {rare.join(" ")}")
-  cue = Factor { name: "cue", choices: [("cue=valid", weight)] + rare.map(it => ("cue={it}", 1)) }
-
+  cue = pen.cue(weight, rare)
   passes = pen.rng.between(2, 5)
-  pen.lines += ["block cues \{", "cross cue", "repeat {passes}"]
-  restrictions = [pen.restriction([cue])]
-  var factors: List<Factor> = [cue], children = List<Block>()
-  if pen.rng.chance(0.25) {
-    children.push(pen.block([cue], 0))
+  rule = pen.rule([cue])
+  pen.restricted_design([cue], 1, passes, [rule])
+}
+
+// A shuffled block of at most 16 entries and 8 conditions, with several restrictions. Most limit
+// runs of a whole factor, which leaves few ways to end a pass.
+pub fn draw_tangled(seed: u64) -> Sketch {
+  var pen = Pen { rng: random.new(seed) }
+  pen.staircase("dim", [], none)
+  pen.lines.push("factor side: left right")
+  side = Factor { name: "side", choices: [("side=left", 1), ("side=right", 1)] }
+  rare = ["invalid", "neutral", "double"].first_items(pen.count())
+  weight = pen.rng.between(1, 3)
+  cue = pen.cue(weight, rare)
+  copies = pen.rng.between(1, 8 / (weight + rare.size))
+  var rules: List<Rule> = [:run(pen.count(), ["side"]), :run(pen.rng.between(weight, 3), ["cue"])]
+  if pen.rng.chance(0.5) { rules[pen.rng.below(2)] = pen.rule([side, cue]) }
+  if pen.rng.chance(0.3) { rules.push(pen.rule([side, cue])) }
+  passes = pen.rng.between(2, 5)
+  pen.restricted_design([side, cue], copies, passes, rules)
+}
+
+fn Pen.cue(edit self, weight: Int, rare: [Str]) -> Factor {
+  @lines.push("factor cue: valid*{weight} {rare.join(" ")}")
+  Factor { name: "cue", choices: [("cue=valid", weight)] + rare.map(it => ("cue={it}", 1)) }
+}
+
+// Ends the design with a shuffled block of several passes, which may have a block inside.
+fn Pen.restricted_design(edit self, crossed: [Factor], copies: Int, passes: Int, rules: [Rule]) -> Sketch {
+  @lines += ["block cues \{", "cross {names(crossed)}", "copies {copies}", "repeat {passes}"]
+  restrictions = rules.map(rule => @restriction(rule))
+  var factors = copy crossed, children = List<Block>()
+  if @rng.chance(0.25) {
+    children.push(@block(crossed, 0))
   } else {
-    pen.lines.push("show dim")
+    @lines.push("show dim")
     factors.push(Factor { name: "stimulus", choices: [("stimulus=dim", 1)] })
   }
 
-  pen.lines.push("}")
+  @lines.push("}")
   block = Block {
     name: "cues",
     factors,
-    copies: 1,
+    copies,
     passes,
     goal: none,
     is_fixed: false,
@@ -122,7 +149,7 @@ pub fn draw_lopsided(seed: u64) -> Sketch {
     shuffles_children: false,
   }
 
-  Sketch { text: pen.lines.join("\n"), staircases: pen.staircases, blocks: [block] }
+  Sketch { text: @lines.join("\n"), staircases: @staircases, blocks: [block] }
 }
 
 // Some of the items, in any order.
@@ -236,20 +263,23 @@ fn Pen.block(edit self, outer: [Factor], depth: Int) -> Block {
 
   var restrictions = List<Restriction>()
   while not factors.is_empty() and restrictions.size < 3 and @rng.chance(0.4) {
-    restrictions.push(@restriction(factors))
+    rule = @rule(factors)
+    restrictions.push(@restriction(rule))
   }
 
   @lines.push("}")
   Block { name, factors, copies, passes, goal, is_fixed, restrictions, children, shuffles_children }
 }
 
-fn Pen.restriction(edit self, factors: [Factor]) -> Restriction {
-  rule: Rule = if @rng.chance(0.6) {
+fn Pen.rule(edit self, factors: [Factor]) -> Rule {
+  if @rng.chance(0.6) {
     :run(@rng.between(1, 3), @selection(factors, 0.3))
   } else {
     :ban(@selection(factors, 1.0), @selection(factors, 1.0))
   }
+}
 
+fn Pen.restriction(edit self, rule: Rule) -> Restriction {
   text = match rule {
     :run(limit, of) => "at most {limit} in a row of {of.join(" ")}"
     :ban(first, second) => "never {first.join(" ")} then {second.join(" ")}"
