@@ -19,6 +19,7 @@
 13. Once a track has started, nothing that happens to the other staircase affects it.
 14. A design without `from` rehearses exactly as it did before there was such a line.
 15. A `#` that touches a word never silently drops part of a statement.
+16. With nothing spoiled, a shuffled block of at most 16 entries and 8 conditions in a pass never breaks a restriction if its passes so far could have been shuffled to meet them all.
 
 ## Other rules
 - A restriction can name only what its own block crosses or shows. It holds across that block's passes.
@@ -26,9 +27,10 @@
 - A spoiled trial counts for ordering, since the volunteer saw it, though not for balance. So one that's spoiled late in a pass can force a breach, which is reported like any other.
 - Balance wins over a restriction. The session goes on, and each trial that breaks the restriction is reported.
 - A pass whose rest can't meet a restriction doesn't look ahead for it.
-- Where the best endings for several restrictions conflict, a pass takes the one that loses the fewest later passes, added up over the restrictions.
-- A lone restriction is met whenever the rest of the pass allows. For several that are very tight together the search is bounded, and may miss an order that exists, mostly in a long pass. A breach's reason says whether there was no such order, or none was found.
-- A restricted pass is shuffled so that the orders that are left, after looking ahead, are about equally likely. It's less even where several restrictions leave few orders, or a pass has thousands of trials.
+- The limits of 16 entries and 8 conditions are on a whole pass, however few of its trials are still waiting.
+- In the bounded search, where the best endings for several restrictions conflict, a pass takes the one that loses the fewest later passes, added up over the restrictions.
+- A lone restriction is met whenever the rest of the pass allows. A breach's reason says that there was no such order if one restriction alone rules them all out, and otherwise that none was found, even in a small pass.
+- A restricted pass is shuffled so that the orders that are left, after looking ahead, are about equally likely. It's less even where the bounded search has several restrictions that leave few orders, or a pass has thousands of trials.
 - In a run that's too long, each trial past the limit is one breach.
 - With `order fixed`, copies are dealt out in rounds (ABAB), and restrictions are reported but never reorder anything.
 - Blocks stop, and staircases don't, since dropping a finished one would unbalance its block. A block ends only between passes, and until then every staircase in it keeps moving.

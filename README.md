@@ -112,7 +112,7 @@ A spoiled trial goes back into its pass: at the end if the order is fixed, and o
 
 A shuffled pass breaks a restriction as few times as it can, and never to spare a later pass. Where it can meet the restriction, it also ends so that as many of the following passes as possible can meet it, one after another, and so does what's shuffled again after a spoiled trial. Those are the passes that `repeat` still has to come, which with a goal run to its `up to` number. So a breach that can't be avoided comes as late as it can.
 
-With several restrictions, a pass looks ahead for each by itself, and the search for an order is bounded. So it may miss an order that meets them together, or an ending that would let a later pass do so.
+Several restrictions are treated together in the same way if a pass has at most 16 entries, of at most 8 different conditions. It meets them all if any order does, and ends so that as many following passes as possible can meet them all. A larger pass, or one that no order saves, looks ahead for each restriction by itself, and its search for an order is bounded. So a larger pass may miss an order that meets them together, or an ending that would let a later pass do so.
 
 ### `staircase NAME { … }`
 | Line | Meaning |

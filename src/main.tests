@@ -863,3 +863,33 @@ test "so are two that leave three passes of 16 hardly any orders" with scenarios
   expect lines_with(outcome, "longest") == ["longest              48  1"]
   expect outcome.stdout.ends_with("\nEvery session went as designed.\n") and outcome.exit_code == 0
 }
+
+test "so are two beside a run that nothing ends, for as long as that allows" with scenarios {
+  design = """
+    factor side: left right; factor cue: valid*3 invalid
+    block main \{; cross side cue; show 1; copies 2; repeat up to 1000000000 until 100% correct
+      at most 1 in a row of side; at most 3 in a row of cue
+      at most {each("48", "1000000000000")} in a row of stimulus
+    }
+    """
+  expect rehearsal(design, "--responses - --seed {each(1..=5)}", "w*32 c*16").exit_code == 0
+}
+
+// The stimulus of each trial in a block that crosses nothing.
+fn stimuli(outcome: CommandResult) -> Text {
+  rows = outcome.stdout.lines().map(line => line.words().list().map(word => copy word))
+  rows.filter(row => row.size > 4 and row[0].to_int() is not none).map(row => row[2]).join("")
+}
+
+test "a recorded seed keeps its order in a larger pass, or with one restriction, or none to find"
+    with scenarios {
+  pairs = "at most 2 in a row of stimulus"
+  ban = "never stimulus=1 then stimulus=2"
+  (lines, order) = each(
+    ("show 1*6 2*6 3*5; {pairs}; {ban}", "332211321132232211"),
+    ("show 1 2 3 4 5 6 7 8 9; {pairs}; {ban}", "4952682713"),
+    ("show 1*3 2*3 3*2; {pairs}", "213221231"),
+    ("show 1*3 2*3; {ban}; never stimulus=2 then stimulus=1", "2221111"),
+  )
+  expect stimuli(scripted("block b \{; {lines}; }", "c c c s c*20")) == order
+}

@@ -8,6 +8,7 @@ import ./pass { Pass }
 import ./planner
 import ./response { Subject }
 import ./restriction { History, Restriction, ends_in_breach }
+import ./solver { Solver }
 import ./staircase { Answer, Staircase, Start, has_started, has_taken }
 import ./trial { Source, Trial }
 
@@ -51,6 +52,7 @@ pub data Tally { complete_passes: Int = 0, by_condition: List<Outcomes> }
 pub type Session {
   rng: random.Rng,
   tracks: List<Track>,
+  solvers: Map<Text, Solver> = Map(),  // For each block that has needed one, by its name.
   pub readonly staircases: List<Staircase>,  // One for each track.
   pub readonly steps_cut_short: List<Int>,  // How often each track ran into the end of its range.
   pub readonly tallies: Map<Text, Tally> = Map(),  // For each block that was begun, by its name.
@@ -465,6 +467,15 @@ fn Session.arrange(
   if block.order == :fixed { return :fixed_order }
 
   later = Later { passes: block.passes - number, counts: pass.declared }
+  if solver.is_for(block.restrictions, pass.declared) {
+    edit own =
+      @solvers.get_or_insert_by(block.name, () => Solver(block.restrictions, pass.declared))
+    if own.shuffle(history.seen, pass.waiting(), later.passes, edit @rng) is some(order) {
+      pass.reorder_waiting(order)
+      return :not_found
+    }
+  }
+
   plan = planner.plan(block.restrictions, history.seen, pass.waiting(), edit @rng, later)
   pass.reorder_waiting(plan.order)
   if plan.is_impossible { :impossible } else { :not_found }

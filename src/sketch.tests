@@ -125,7 +125,13 @@ fn Pen.cue(edit self, weight: Int, rare: [Str]) -> Factor {
 }
 
 // Ends the design with a shuffled block of several passes, which may have a block inside.
-fn Pen.restricted_design(edit self, crossed: [Factor], copies: Int, passes: Int, rules: [Rule]) -> Sketch {
+fn Pen.restricted_design(
+  edit self,
+  crossed: [Factor],
+  copies: Int,
+  passes: Int,
+  rules: [Rule],
+) -> Sketch {
   @lines += ["block cues \{", "cross {names(crossed)}", "copies {copies}", "repeat {passes}"]
   restrictions = rules.map(rule => @restriction(rule))
   var factors = copy crossed, children = List<Block>()
