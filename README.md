@@ -175,7 +175,7 @@ While it runs, the program checks that each trial of a staircase has a track, th
 
 The tests make up designs with nested blocks, goals, restrictions and staircases that start from each other, and compare the program with simpler ways to get the same answers:
 - Every printed line, and the exit code, is compared with a plain model, which takes only the shuffled order from the output. The scripts may run out.
-- Where at most 8 conditions are waiting, the model tries every order. That checks a breach which says that no order could have worked, and that no other ending would let more passes meet a lone restriction.
+- In a pass of at most 16 entries and 8 conditions, the model tries every order. That checks that no order could have avoided a breach, and that no other ending would let more passes meet all the restrictions.
 - Shuffles of small passes are compared with all possible orders, for their breaches, their endings and where each condition falls. Passes of 32 trials are compared with a full search.
 - True levels are compared with the observer's curve on each trial.
 - A summary of many sessions is compared with one that's worked out from what each of its seeds prints alone.

@@ -1,28 +1,9 @@
+import ./orders {
+  Midway, best_orders, breaches_in, crowded_rules, draw_midway, fewest_breaches, orders_of,
+  restricted,
+}
 import ./pass { Pass }
-import ./restriction { History, Rule }
-
-fn restricted(rules: [Rule]) -> List<Restriction> {
-  rules.map(rule => Restriction { line: 1, text: "", rule })
-}
-
-fn breaches_in(restrictions: [Restriction], seen: [Size], order: [Size]) -> Int {
-  var history = History(), breaches = 0
-  for condition in seen { _ = history.add(restrictions, condition) }
-  for condition in order { breaches += history.add(restrictions, condition).size }
-  breaches
-}
-
-// Tries every order that begins with `placed` and goes on with `left`.
-fn fewest_breaches(restrictions: [Restriction], seen: [Size], placed: [Size], left: [Size]) -> Int {
-  Set.of(left)
-      .map(condition => {
-        var rest = copy left
-        _ = rest.remove(left.find(condition) else panic("it came from there"))
-        fewest_breaches(restrictions, seen, placed + [condition], rest)
-      })
-      .min()
-    else breaches_in(restrictions, seen, placed)
-}
+import ./restriction { Rule }
 
 type OneOfFour = Size where it < 4
 type SmallLimit = Size where 1 <= it <= 3
@@ -97,16 +78,6 @@ test "a restriction doesn't push the trials that it's about to the end of the pa
   for _ in 0..200 { orders.push(plan(apart, [], waiting, edit rng).order) }
   expect 75 < orders.count(order => order.last() == 1) < 120
   expect 75 < orders.count(order => order.first() == 1) < 120
-}
-
-// Every different order of these conditions.
-fn orders_of(left: [Size]) -> List<List<Size>> {
-  if left.is_empty() { return [[]] }
-  Set.of(left).keys().flat_map(condition => {
-    var rest = copy left
-    _ = rest.remove(left.find(condition) else panic("it came from there"))
-    orders_of(rest).map(order => [condition] + order)
-  })
 }
 
 fn share_with(orders: [List<Size>], at: Int, condition: Size) -> F64 {
@@ -208,78 +179,13 @@ test "any two simple restrictions on 32 trials are met, unless a full search can
   }
 }
 
-// How many of the later passes can meet a restriction, one after another. It tries every order, and
-// keeps just the last three conditions, since no rule in the tests below looks further back.
-fn passes_met(restriction: Restriction, seen: [Size], later: Later) -> Int {
-  orders = orders_of(Pass(later.counts).waiting())
-  var endings = Set.of([copy seen.last_items(3)])
-  for met in 0..later.passes {
-    endings = Set.of(
-      endings.keys().flat_map(
-        ending => orders
-          .filter(order => breaches_in([restriction], ending, order) == 0)
-          .map(order => copy (ending + order).last_items(3))
-      )
-    )
-    if endings.is_empty() { return met }
-  }
-
-  later.passes
-}
-
-// The orders with the fewest breaches. If that's none, just those that let the most passes follow.
-fn best_orders(
-  restriction: Restriction,
-  seen: [Size],
-  waiting: [Size],
-  later: Later,
-) -> List<List<Size>> {
-  fewest = fewest_breaches([restriction], seen, [], waiting)
-  orders = orders_of(waiting).filter(order => breaches_in([restriction], seen, order) == fewest)
-  if fewest > 0 { return orders }
-
-  var met = Map<List<Size>, Int>()
-  for order in orders {
-    ending = copy (seen + order).last_items(3)
-    if not met.has(ending) { met[ending] = passes_met(restriction, ending, later) }
-  }
-
-  most = met.values().max()
-  orders.filter(order => met[(seen + order).last_items(3)] == most)
-}
-
-// A pass that's mostly condition 0, part way through, as after a spoiled trial.
-data Midway { seen: List<Size>, waiting: List<Size>, later: Later }
-
-fn draw_midway(edit rng: random.Rng) -> Midway {
-  var counts: List<Size> = [rng.between(1, 5), 1, 0, 0]
-  if rng.chance(0.6) { counts[rng.between(1, 3)] += 1 }
-  var waiting = copy Pass(counts).waiting(), seen = List<Size>()
-  for _ in 0..rng.below(4) { seen.push(waiting[rng.below(waiting.size)]) }
-  rng.shuffle(edit waiting)
-  waiting.truncate(waiting.size - rng.below(min(waiting.size, 4)))
-  Midway { seen, waiting, later: Later { passes: rng.below(5), counts } }
-}
-
-// Rules that condition 0 can be short of room in. The ban has all four kinds of condition.
-const crowded_rules: List<Rule> = [
-  :run(1, [0, 1, 2, 3]),
-  :run(2, [0, 1, 1, none]),
-  :run(3, [0, 1, 1, 1]),
-  :run(3, [0, none, none, none]),
-  :run(2, [none, 0, 0, 1]),
-  :ban([true, false, true, false], [true, false, false, true]),
-  :ban([true, true, false, false], [true, false, false, true]),
-  :ban([true, false, false, false], [false, true, false, true]),
-]
-
 test "with later passes, a lone restriction gets one of the best of all orders" {
   restrictions = restricted([crowded_rules[each(0..crowded_rules.size)]])
   var rng = random.new(1)
   for _ in 0..300 {
     Midway { seen, waiting, later } = draw_midway(edit rng)
     planned = plan(restrictions, seen, waiting, edit rng, later)
-    expect best_orders(restrictions[0], seen, waiting, later).has(planned.order)
+    expect best_orders(restrictions, seen, waiting, later).has(planned.order)
     expect planned.is_impossible == (breaches_in(restrictions, seen, planned.order) > 0)
   }
 }
@@ -289,7 +195,7 @@ test "each of those best orders is about as likely" {
   var rng = random.new(2)
   for _ in 0..30 {
     Midway { seen, waiting, later } = draw_midway(edit rng)
-    best = best_orders(restrictions[0], seen, waiting, later)
+    best = best_orders(restrictions, seen, waiting, later)
     var counts = Map<List<Size>, Int>()
     for _ in 0..50 * best.size {
       counts.increment(plan(restrictions, seen, waiting, edit rng, later).order)
@@ -310,7 +216,7 @@ test "two restrictions each get their best ending if they can, and never by a br
     expect breaches_in(restrictions, seen, order)
       == fewest_breaches(restrictions, seen, [], waiting)
 
-    best = restrictions.map(it => Set.of(best_orders(it, seen, waiting, later)))
+    best = restrictions.map(it => Set.of(best_orders([it], seen, waiting, later)))
     best_for_both = best[0].intersection(best[1])
     expect best_for_both.is_empty() or best_for_both.has(order)
   }

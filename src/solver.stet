@@ -32,6 +32,7 @@ pub type Solver {
   rules: List<Rule>,
   longest: Int,  // The most conditions that can come up without breaking a rule that isn't listed.
   counts: List<Size>,  // How often each condition is in a pass.
+  plain_shuffles: Int = 2000,  // How many to try before it counts the orders.
   tails: List<Tail> = [],
   positions: Map<Tail, Size> = Map(),
   steps: List<List<Size?>> = [],  // Once it's needed, the tail that each condition makes of a tail.
@@ -77,7 +78,7 @@ pub fn Solver.shuffle(
   // Loose restrictions leave the most states to count, but a plain shuffle soon meets them.
   var order = copy waiting
   if not @tables.any(table => table.suits(goal) and table.orders.has(start)) {
-    for _ in 0..plain_shuffles {
+    for _ in 0..@plain_shuffles {
       if @try_shuffle(edit order, start, goal, edit rng) { return order }
     }
   }
@@ -85,8 +86,6 @@ pub fn Solver.shuffle(
   @draw(edit order, start, goal, edit rng)
   order
 }
-
-const plain_shuffles = 2000
 
 // Shuffles with no regard to the rules, and returns whether the order reaches the goal.
 fn Solver.try_shuffle(
