@@ -893,3 +893,50 @@ test "a recorded seed keeps its order in a larger pass, or with one restriction,
   )
   expect stimuli(scripted("block b \{; {lines}; }", "c c c s c*20")) == order
 }
+
+test "a fixed pass with weights and copies is one copy after another" with scenarios {
+  design = """
+    factor cue: valid*3 invalid
+    block main \{; cross cue; show 1; copies 2; order fixed; at most 3 in a row of cue; }
+    """
+  expect scripted(design, "c w s c c c c c c") == CommandResult {
+    stdout: """
+      Rehearsal with scripted responses, seed 1
+
+      main
+        trial  pass  cue      stimulus  level   response
+            1     1  valid    1         1       correct
+            2     1  invalid  1         1       wrong
+            3     1  valid    1         1       spoiled   back in the queue
+            4     1  valid    1         1       correct
+            5     1  valid    1         1       correct
+            6     1  invalid  1         1       correct
+            7     1  valid    1         1       correct
+            8     1  valid    1         1       correct
+            9     1  valid    1         1       correct
+      main is complete after 1 pass
+
+      Balance of main, after 1 complete pass
+        condition               per pass  done  correct  spoiled
+        cue=valid stimulus=1           6     6     100%        1
+        cue=invalid stimulus=1         2     2      50%        0
+
+      The session went as designed, in 9 trials.
+
+      """,
+  }
+}
+
+test "so it is with weights in `show`, and in a block of blocks" with scenarios {
+  design = """
+    factor eye: left*2 right
+    block eyes \{; cross eye; copies 2; order fixed
+      block look \{; show 0.5 1*2; copies 2; order fixed; }
+    }
+    """
+  outcome = scripted(design, "c*36")
+  expect lines_with(outcome, " > ")
+    == ["left", "right", "left", "left", "right", "left"].map(eye => "eyes (eye={eye}) > look")
+  expect stimuli(outcome) == ["0.5", "1", "1"].join("").repeat(12)
+  expect outcome.stdout.ends_with("The session went as designed, in 36 trials.\n")
+}
