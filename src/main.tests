@@ -940,3 +940,20 @@ test "so it is with weights in `show`, and in a block of blocks" with scenarios 
   expect stimuli(outcome) == ["0.5", "1", "1"].join("").repeat(12)
   expect outcome.stdout.ends_with("The session went as designed, in 36 trials.\n")
 }
+
+type Few = Int where 1 <= it <= 6
+
+test "with a fixed order, each copy in turn has every condition as often as its weight" (
+  weights: [Few; 3],
+  copies: Few,
+) with scenarios {
+  shown = "0*{weights[0]} 1*{weights[1]} 2*{weights[2]}"
+  design = "block b \{; show {shown}; copies {copies}; repeat 2; order fixed; }"
+  each_copy =
+    stimuli(scripted(design, "c*999")).char_list().chunks(weights.sum()).map(it => copy it)
+  expect each_copy.size == 2 * copies
+  for trials in each_copy {
+    expect ['0', '1', '2'].map(digit => trials.count(it => it == digit))
+      == weights.map(it => Int(it))
+  }
+}

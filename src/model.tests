@@ -21,17 +21,17 @@ fn combinations(factors: [Factor]) -> List<(Words, Int)> {
   found
 }
 
-// One pass's conditions, dealt out in rounds.
+// One pass's conditions: a copy that's dealt out in rounds, as many times over as there are copies.
 fn deal(block: Block) -> List<Words> {
   conditions = combinations(block.factors)
   var dealt = List<Words>()
-  for round in 0..conditions.sum(it => it.1) * block.copies {
+  for round in 0..conditions.sum(it => it.1) {
     for (words, weight) in conditions {
-      if round < weight * block.copies { dealt.push(words) }
+      if round < weight { dealt.push(words) }
     }
   }
 
-  dealt
+  List.filled(block.copies, dealt).flat_map(it => it)
 }
 
 fn values(words: Words) -> Words { words.map(word => copy word.cut('=').1 else "") }
