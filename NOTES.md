@@ -20,6 +20,7 @@
 14. A design without `from` rehearses exactly as it did before there was such a line.
 15. A `#` that touches a word never silently drops part of a statement.
 16. With nothing spoiled, a shuffled block of at most 16 entries and 8 conditions in a pass never breaks a restriction if its passes so far could have been shuffled to meet them all.
+17. With a fixed order and nothing spoiled, each copy in turn has every condition as often as its weights say.
 
 ## Other rules
 - A restriction can name only what its own block crosses or shows. It holds across that block's passes.
@@ -32,7 +33,7 @@
 - A lone restriction is met whenever the rest of the pass allows. A breach's reason says that there was no such order if one restriction alone rules them all out, and otherwise that none was found, even in a small pass.
 - A restricted pass is shuffled so that the orders that are left, after looking ahead, are about equally likely. It's less even where the bounded search has several restrictions that leave few orders, or a pass has thousands of trials.
 - In a run that's too long, each trial past the limit is one breach.
-- With `order fixed`, copies are dealt out in rounds (ABAB), and restrictions are reported but never reorder anything.
+- With `order fixed`, restrictions are reported but never reorder anything.
 - Blocks stop, and staircases don't, since dropping a finished one would unbalance its block. A block ends only between passes, and until then every staircase in it keeps moving.
 - A spoiled trial doesn't end a streak. When it comes round again, it has its staircase's level at that time.
 - A reversal is at the level of the trial that caused it, and its move already takes the next step size.

@@ -101,7 +101,7 @@ One *pass* through a block has every combination of what it crosses and what it 
 | `repeat 3` | Three passes, each balanced by itself. |
 | `repeat up to 40 until 8 reversals` | Stops after the pass in which the last of its staircases gets there. |
 | `repeat up to 3 until 80% correct` | Stops after a pass that's at least that good. |
-| `order fixed` | Keeps the conditions in the order written. They're `shuffled` otherwise. |
+| `order fixed` | Keeps the conditions in the order written, one whole copy after another. Weights are dealt out in rounds, so each copy of `valid*3 invalid` is valid, invalid, valid, valid. The order is `shuffled` otherwise. |
 | `blocks shuffled` | Shuffles the blocks inside, afresh for each condition. They're `fixed` otherwise. |
 | `at most 2 in a row of side` | Limits runs with the same side. `of side size` is about runs alike in both, and `of cue=invalid` about just that value. |
 | `never cue=invalid then size=small` | Bans one kind of trial straight after another. Each half may list several values. |

@@ -33,6 +33,7 @@ pub data Block {
   name: Text,
   factors: List<Factor>,
   conditions: List<Condition>,
+  copies: Count,  // Each condition's count already includes these.
   order: Order,
   restrictions: List<Restriction>,
   passes: Count,  // With a goal, this is the most that it may take.

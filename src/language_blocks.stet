@@ -45,6 +45,7 @@ fn Declared.block(edit self, statement: Statement, outer: [Factor]) -> Block {
     name,
     factors,
     conditions: crossed,
+    copies,
     order: read_order(body.optional("order"), :shuffled),
     restrictions: read_restrictions(body, factors, crossed),
     passes,

@@ -881,7 +881,7 @@ fn stimuli(outcome: CommandResult) -> Text {
   rows.filter(row => row.size > 4 and row[0].to_int() is not none).map(row => row[2]).join("")
 }
 
-test "a recorded seed keeps its order in a larger pass, or with one restriction, or none to find"
+test "a recorded seed keeps its order in a shuffled pass that the solver doesn't order"
     with scenarios {
   pairs = "at most 2 in a row of stimulus"
   ban = "never stimulus=1 then stimulus=2"
@@ -890,6 +890,7 @@ test "a recorded seed keeps its order in a larger pass, or with one restriction,
     ("show 1 2 3 4 5 6 7 8 9; {pairs}; {ban}", "4952682713"),
     ("show 1*3 2*3 3*2; {pairs}", "213221231"),
     ("show 1*3 2*3; {ban}; never stimulus=2 then stimulus=1", "2221111"),
+    ("show 1*3 2; copies 2", "121111211"),
   )
   expect stimuli(scripted("block b \{; {lines}; }", "c c c s c*20")) == order
 }

@@ -1,5 +1,6 @@
 // One pass through a balanced block: a queue that holds each condition as often as it was declared.
 // A condition is known here only by its position in the block's list of conditions.
+import ./conditions { Count }
 
 pub type Pass {
   pub readonly declared: List<Size>,  // How often each condition should come up.
@@ -10,26 +11,37 @@ pub type Pass {
   claim every condition in @queue { condition < @declared.size }
   claim every condition, count in @declared { @queue.count(it => it == condition) == count }
 
-// Starts with the conditions in the order they were declared. If some have several copies, it deals
-// them out in rounds, as in ABCABCA.
-pub fn Pass.new(declared: [Size]) -> Pass {
+// Starts with this many equal copies, one after another.
+pub fn Pass.new(declared: [Size], copies: Count = 1) -> Pass {
+  require every count in declared { count % copies == 0 }
   claim result.declared == declared and result.done == 0
+
+  one_copy = deal(declared.map(count => count / copies))
+  var queue = List<Size>()
+  for _ in 0..copies { queue.extend(one_copy) }
+  Pass { declared, queue }
+}
+
+// Deals the conditions out in rounds, in the order they were declared, as in ABCABCA.
+fn deal(declared: [Size]) -> List<Size> {
+  claim every condition in result { condition < declared.size }
+  claim every condition, count in declared { result.count(it => it == condition) == count }
 
   var queue = List<Size>()
   for round in 0..(declared.max() else 0) {
     invariant every condition in queue { condition < declared.size }
 
-    for next, copies in declared {
+    for next, weight in declared {
       invariant every condition, count in declared {
         queue.count(it => it == condition)
           == min(count, if condition < next { round + 1 } else { round })
       }
 
-      if round < copies { queue.push(next) }
+      if round < weight { queue.push(next) }
     }
   }
 
-  Pass { declared, queue }
+  queue
 }
 
 pub fn Pass.completed(self) -> [Size] { @queue[..@done] }

@@ -1,7 +1,11 @@
 import random
 import ./planner
 
-test "copies are dealt out in rounds" { expect Pass([3, 1, 2]).waiting() == [0, 1, 2, 0, 2, 0] }
+test "weights are dealt out in rounds" { expect Pass([3, 1, 2]).waiting() == [0, 1, 2, 0, 2, 0] }
+
+test "each copy is dealt out by itself" {
+  expect Pass([6, 2], 2).waiting() == [0, 1, 0, 0, 0, 1, 0, 0]
+}
 
 test "a trial that's put back goes behind the others" {
   var pass = Pass([1, 1, 1])

@@ -453,7 +453,9 @@ fn Session.note_order(
 }
 
 fn new_pass(block: Block) -> Pass {
-  Pass(block.conditions.map(condition => Size(condition.count)))
+  // What a seed's shuffle gives depends on the order that it starts from, and seeds are recorded.
+  copies = if block.order == :fixed { block.copies } else { 1 }
+  Pass(block.conditions.map(condition => Size(condition.count)), copies)
 }
 
 // Orders what's waiting in the pass of this number, and returns the cause of any breaches in it.
