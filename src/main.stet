@@ -19,6 +19,11 @@ claim never uses Clock
 claim never uses Random
 claim never uses Env.get
 
+// No input can fill the memory: there's just one way to read it, and that stops at the limit.
+claim never uses files except [io.reader_or_stdin, io.Reader.read_all]
+claim never uses Stdin except [io.reader_or_stdin, io.Reader.read_all]
+claim before io.Reader.read_all(_, max_bytes) { max_bytes <= 20_000_000 }
+
 // Rehearses an experiment, and prints how the session unfolds.
 data Options {
   design: cli.File,
