@@ -39,7 +39,7 @@ Thresholds
 The session went as designed, in 7 trials.
 ```
 
-A script is the words `correct`, `wrong` and `spoiled` (or `c`, `w` and `s`), one for each trial, and `correct*5` is five. The seed is 1 unless you give another.
+A script is the words `correct`, `wrong` and `spoiled` (or `c`, `w` and `s`), one for each trial, and `correct*5` is five. The seed is 1 unless you give another. A script or a design may have at most 20,000,000 bytes, and a longer one is refused as soon as it passes that size.
 
 The exit code is 0 if the session went as designed. It's 1 if a restriction was broken, a block missed its goal or the script ran out, and 2 if the command line or a file is wrong. It's 101 if the output couldn't be written.
 

@@ -57,7 +57,9 @@ fn main() -> u8 {
 fn rehearse(options: Options) -> Bool {
   design = load(options.design.path(), options.design.text(), language.parse)
   if options.responses is some(file) {
-    return rehearse_script(design, load(file.path(), file.text(), script.parse), options.seed)
+    advice = ": write a long run of responses as in `correct*1000`"
+    responses = load(file.path(), file.text(), script.parse, advice)
+    return rehearse_script(design, responses, options.seed)
   }
 
   name = options.observer else panic("the options have one of the two")
@@ -94,9 +96,22 @@ fn print_summary(design: Design, finished: Session, model: Observer?) -> Bool {
   summary.problems(finished).is_empty()
 }
 
-// Reads and parses a file, or standard input if there's no path.
-fn load<T: Owned>(path: Path?, name: Str, parse: fn(Str) -> T fails Mistake) -> T {
-  bytes = io.reader_or_stdin(path).read_all() catch e { fail Refusal { message: "{e.unquoted()}" } }
+const max_file_bytes = 20_000_000
+
+// Reads and parses a file, or standard input if there's no path. `advice` ends the message for one
+// that's too large.
+fn load<T: Owned>(
+  path: Path?,
+  name: Str,
+  parse: fn(Str) -> T fails Mistake,
+  advice: Str = "",
+) -> T {
+  bytes = io.reader_or_stdin(path).read_all(max_file_bytes) catch e {
+    if e.reason is not :too_large { fail Refusal { message: "{e.unquoted()}" } }
+    limit = max_file_bytes.with_commas()
+    fail Refusal { message: "{name} has more than the limit of {limit} bytes{advice}" }
+  }
+
   text = bytes.utf8() else fail Refusal { message: "{name} isn't UTF-8 text" }
   parse(text) catch e { fail Refusal { message: "{name}:{e.line}: {e.message}" } }
 }

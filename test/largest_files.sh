@@ -34,3 +34,6 @@ cat script | refuse "- $too_large: $advice" "$quick" --responses -
 echo 'c c s w w c c' | rehearse 0 design --responses -
 printf ' ' >> design
 echo c | refuse "design $too_large" design --responses -
+
+yes c | refuse "- $too_large: $advice" "$quick" --responses -
+yes '# a note' | refuse "/dev/stdin $too_large" /dev/stdin --observer typical
