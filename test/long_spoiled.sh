@@ -29,3 +29,15 @@ Length
 
 Every session went as designed.
 END
+
+# These would take minutes too if each spoiled trial cost time in proportion to the pass.
+rehearse 0 80% 'show 1*3 2' 'copies 250000' 'order fixed'
+rehearse 0 80% 'show 1*3 2' 'copies 250000'
+rehearse 0 50% "show $(seq -s ' ' 200000)" 'copies 5'
+
+# These restrictions are loose, several, tight, and impossible.
+rehearse 0 20% 'show 1 2 3 4' 'copies 250000' 'at most 30 in a row of stimulus'
+rehearse 0 4% 'show 1 2 3 4' 'copies 250000' 'at most 30 in a row of stimulus' \
+  'never stimulus=1 then stimulus=2'
+rehearse 1 4% 'show 1 2' 'copies 500000' 'at most 1 in a row of stimulus'
+rehearse 1 4% 'show 1*9 2' 'copies 100000' 'at most 3 in a row of stimulus'
