@@ -876,10 +876,12 @@ test "so are two beside a run that nothing ends, for as long as that allows" wit
 }
 
 // The stimulus of each trial in a block that crosses nothing.
-fn stimuli(outcome: CommandResult) -> Text {
+fn stimulus_list(outcome: CommandResult) -> List<Text> {
   rows = outcome.stdout.lines().map(line => line.words().list().map(word => copy word))
-  rows.filter(row => row.size > 4 and row[0].to_int() is not none).map(row => row[2]).join("")
+  rows.filter(row => row.size > 4 and row[0].to_int() is not none).map(row => row[2])
 }
+
+fn stimuli(outcome: CommandResult) -> Text { stimulus_list(outcome).join("") }
 
 test "a recorded seed keeps its order in a shuffled pass that the solver doesn't order"
     with scenarios {
@@ -957,4 +959,21 @@ test "with a fixed order, each copy in turn has every condition as often as its 
     expect ['0', '1', '2'].map(digit => trials.count(it => it == digit))
       == weights.map(it => Int(it))
   }
+}
+
+test "in a long pass, a spoiled trial is as likely to come back at one place as at another"
+    with scenarios {
+  set_time_limit(120s)
+  design = "block b \{; show {List.filled_by(12_000, at => "{at}").join(" ")}; }"
+  shown = stimulus_list(scripted(design, "s c ".repeat(1000) + "c*11000"))
+  spoiled = Set.of(List.filled_by(1000, at => shown[2 * at]))
+
+  // About 915 are still waiting after those, and the margin is four standard errors.
+  expect shown.size == 13_000 and Set.of(shown).size == 12_000
+  for fifth in shown[2000..].chunks(2200) { expect 130 < fifth.count(it => spoiled.has(it)) < 235 }
+}
+
+test "a recorded seed keeps its order after a spoiled trial in a pass of 10,000" with scenarios {
+  outcome = scripted("block b \{; show 1 2 3 4; copies 2500; }", "c s c*18")
+  expect stimuli(outcome) == "12243434424332343224"
 }

@@ -4,17 +4,20 @@ import ./conditions { Count }
 
 pub type Pass {
   pub readonly declared: List<Size>,  // How often each condition should come up.
-  pub readonly queue: List<Size>,     // What's been completed, and then what's waiting.
-  pub readonly done: Size = 0,
+  done: List<Size> = [],
+  queue: List<Size>,  // What's been taken from the front stays here, so that the rest needn't move.
+  taken: Size = 0,
 }
-  claim @done <= @queue.size
+  claim @taken <= @queue.size
   claim every condition in @queue { condition < @declared.size }
-  claim every condition, count in @declared { @queue.count(it => it == condition) == count }
+  claim every condition, count in @declared {
+    @done.count(it => it == condition) + @queue[@taken..].count(it => it == condition) == count
+  }
 
 // Starts with this many equal copies, one after another.
 pub fn Pass.new(declared: [Size], copies: Count = 1) -> Pass {
   require every count in declared { count % copies == 0 }
-  claim result.declared == declared and result.done == 0
+  claim result.declared == declared and result.completed().is_empty()
 
   one_copy = deal(declared.map(count => count / copies))
   var queue = List<Size>()
@@ -44,9 +47,9 @@ fn deal(declared: [Size]) -> List<Size> {
   queue
 }
 
-pub fn Pass.completed(self) -> [Size] { @queue[..@done] }
+pub fn Pass.completed(self) -> [Size] { @done }
 
-pub fn Pass.waiting(self) -> [Size] { @queue[@done..] }
+pub fn Pass.waiting(self) -> [Size] { @queue[@taken..] }
 
 // Returns the condition whose turn it is, or none once the pass is complete.
 pub fn Pass.next(self) -> Size? {
@@ -55,24 +58,35 @@ pub fn Pass.next(self) -> Size? {
     every condition, count in @declared { @completed().count(it => it == condition) == count }
   }
 
-  @queue.get(@done)
+  @queue.get(@taken)
 }
 
 pub fn Pass.complete_next(edit self) {
-  require @done < @queue.size
-  claim @declared == old @declared and @completed() == (old self).completed() + [old @queue[@done]]
+  require not @waiting().is_empty()
+  claim @declared == old @declared
+    and @completed() == (old self).completed() + [(old self).waiting()[0]]
 
-  @done += 1
+  @done.push(@queue[@taken])
+  @taken += 1
 }
 
 // Sends the next condition to the back of the queue.
 pub fn Pass.put_back_next(edit self) {
-  require @done < @queue.size
+  require not @waiting().is_empty()
   claim @declared == old @declared and @completed() == (old self).completed()
-  claim @waiting() == (old self).waiting()[1..] + [old @queue[@done]]
+  claim @waiting() == (old self).waiting()[1..] + [(old self).waiting()[0]]
 
-  condition = @queue.remove(@done)
+  condition = @queue[@taken]
   @queue.push(condition)
+  @taken += 1
+}
+
+// Swaps the condition at the back of the queue with the one at this place among those waiting.
+pub fn Pass.swap_last(edit self, at: Size) {
+  require at < @waiting().size
+  claim @declared == old @declared and @completed() == (old self).completed()
+
+  @queue.swap(@taken + at, @queue.size - 1)
 }
 
 pub fn Pass.reorder_waiting(edit self, order: [Size]) {
@@ -80,6 +94,6 @@ pub fn Pass.reorder_waiting(edit self, order: [Size]) {
   claim @declared == old @declared and @completed() == (old self).completed()
   claim @waiting() == order
 
-  @queue.truncate(@done)
-  @queue.extend(order)
+  @queue = order
+  @taken = 0
 }

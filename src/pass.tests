@@ -15,7 +15,7 @@ test "a trial that's put back goes behind the others" {
 }
 
 type Copies = Size where it <= 4
-type Action = complete | put_back | shuffle
+type Action = complete | put_back | swap_last | shuffle
 
 test "whatever happens on the way, a complete pass is balanced" (
   declared: List<Copies>,
@@ -32,6 +32,7 @@ test "whatever happens on the way, a complete pass is balanced" (
         pass.complete_next()
       }
       :put_back => pass.put_back_next()
+      :swap_last => pass.swap_last(rng.below(pass.waiting().size))
       :shuffle => pass.reorder_waiting(planner.plan([], [], pass.waiting(), edit rng).order)
     }
   }

@@ -336,7 +336,9 @@ fn Session.run_pass(edit self, block: Block, depth: Int, number: Int, edit run: 
 
     trial = @present(block, depth, number, cause, edit run, edit pass)
     if trial.response == :correct { correct += 1 }
-    if trial.response == :spoiled { cause = @arrange(block, number, run.history, edit pass) }
+    if trial.response == :spoiled {
+      cause = @rearrange(block, number, run.history, edit pass) else cause
+    }
   }
 
   @tallies[block.name].complete_passes += 1
@@ -481,6 +483,28 @@ fn Session.arrange(
   plan = planner.plan(block.restrictions, history.seen, pass.waiting(), edit @rng, later)
   pass.reorder_waiting(plan.order)
   if plan.is_impossible { :impossible } else { :not_found }
+}
+
+// In a longer pass, it would take minutes to shuffle all the rest after each spoiled trial.
+const longest_to_reshuffle = 10_000
+
+// Orders what's waiting after a spoiled trial. Returns the cause of any breaches, if that's new.
+fn Session.rearrange(
+  edit self,
+  block: Block,
+  number: Int,
+  history: History,
+  edit pass: Pass,
+) -> Cause? {
+  size = pass.completed().size + pass.waiting().size
+  if block.order == :fixed or size <= longest_to_reshuffle or not block.restrictions.is_empty() {
+    return @arrange(block, number, history, edit pass)
+  }
+
+  // The others are in a random order already, so this makes every order as likely as a shuffle
+  // does.
+  pass.swap_last(@rng.below(pass.waiting().size))
+  none
 }
 
 fn Session.source_of(self, stimuli: Map<Text, Stimulus>, values: Values) -> Source {

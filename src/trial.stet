@@ -23,7 +23,7 @@ pub fn run<E>(
   sources: [Source],
   respond: fn(Size, Level) -> Response fails E,
 ) -> Trial {
-  require pass.done < pass.queue.size and sources.size == pass.declared.size
+  require not pass.waiting().is_empty() and sources.size == pass.declared.size
   claim staircases.size == old staircases.size and pass.declared == old pass.declared
   claim if fails {
     identical(staircases, old staircases) and identical(pass, old pass)
@@ -64,7 +64,7 @@ pub fn run<E>(
     }
   }
 
-  condition = pass.queue[pass.done]
+  condition = pass.waiting()[0]
   start = match sources[condition] {
     :constant(_) => none
     :staircase(at) => staircases[at].start_due(staircases)
