@@ -26,7 +26,7 @@
 - A restriction can name only what its own block crosses or shows. It holds across that block's passes.
 - A restriction starts afresh on each run of an inner block, as if the volunteer had a break. So `at most 1 in a row of side` allows a left trial to end one run and another to begin the next, and reports nothing.
 - A spoiled trial counts for ordering, since the volunteer saw it, though not for balance. So one that's spoiled late in a pass can force a breach, which is reported like any other.
-- In a shuffled pass of over 10,000 entries with no restriction, a spoiled trial swaps places with a random one that's waiting, which is as fair as a shuffle.
+- In a shuffled pass of over 10,000 entries with no restriction, a spoiled trial swaps places with a random one that's waiting, which is as fair as a shuffle. With restrictions, it waits at the back for up to a twentieth of what's left, and then the rest is shuffled again. That comes sooner if going on would cost a breach or a later pass that any one restriction could be spared.
 - Balance wins over a restriction. The session goes on, and each trial that breaks the restriction is reported.
 - A pass whose rest can't meet a restriction doesn't look ahead for it.
 - The limits of 16 entries and 8 conditions are on a whole pass, however few of its trials are still waiting.

@@ -108,7 +108,7 @@ One *pass* through a block has every combination of what it crosses and what it 
 
 One pass may have at most 1,000,000 entries, counting the block's own crossing, weights and copies, whether it shows trials or has blocks inside. `repeat`, the blocks around or inside it, and spoiled trials don't count. A larger one is refused as a mistake in the design, at the line where the block begins.
 
-A spoiled trial goes back into its pass: at the end if the order is fixed, and otherwise the rest is shuffled again. If no order is found that meets the restrictions, the pass stays balanced, and each trial that breaks one is marked with `!` and the reason. A restriction holds across its block's passes, but starts afresh each time an outer block enters that block.
+A spoiled trial goes back into its pass: at the end if the order is fixed, and otherwise the rest is shuffled again. In a restricted pass of over 10,000 entries, that shuffle may be put off for up to a twentieth of the trials that are left. If no order is found that meets the restrictions, the pass stays balanced, and each trial that breaks one is marked with `!` and the reason. A restriction holds across its block's passes, but starts afresh each time an outer block enters that block.
 
 A shuffled pass breaks a restriction as few times as it can, and never to spare a later pass. Where it can meet the restriction, it also ends so that as many of the following passes as possible can meet it, one after another, and so does what's shuffled again after a spoiled trial. Those are the passes that `repeat` still has to come, which with a goal run to its `up to` number. So a breach that can't be avoided comes as late as it can.
 

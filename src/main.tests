@@ -964,7 +964,8 @@ test "with a fixed order, each copy in turn has every condition as often as its 
 test "in a long pass, a spoiled trial is as likely to come back at one place as at another"
     with scenarios {
   set_time_limit(120s)
-  design = "block b \{; show {List.filled_by(12_000, at => "{at}").join(" ")}; }"
+  restriction = each("", "at most 1 in a row of stimulus")
+  design = "block b \{; show {List.filled_by(12_000, at => "{at}").join(" ")}; {restriction}; }"
   shown = stimulus_list(scripted(design, "s c ".repeat(1000) + "c*11000"))
   spoiled = Set.of(List.filled_by(1000, at => shown[2 * at]))
 
@@ -976,4 +977,16 @@ test "in a long pass, a spoiled trial is as likely to come back at one place as 
 test "a recorded seed keeps its order after a spoiled trial in a pass of 10,000" with scenarios {
   outcome = scripted("block b \{; show 1 2 3 4; copies 2500; }", "c s c*18")
   expect stimuli(outcome) == "12243434424332343224"
+}
+
+test "a long pass with spoiled trials has just the breaches that it can't avoid" with scenarios {
+  set_time_limit(120s)
+
+  // This can only be 1112 1112 … 111. Spoiling a 2 makes room for three more 1s.
+  design = "block b \{; show 1*9003 2*3000; at most 3 in a row of stimulus; }"
+  (start, breaches) = each(("c c c s s s s", 0), ("c c c s s s s c s", 1), ("s s", 2))
+  outcome = scripted(design, "{start} c*12003")
+  expect lines_with(outcome, "! trial").size == breaches
+  expect lines_with(outcome, "no order of the rest of the pass could meet").size == breaches
+  expect lines_with(outcome, "is complete") == ["b is complete after 1 pass"]
 }

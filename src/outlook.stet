@@ -179,10 +179,14 @@ fn RuleOutlook.least_cost(self, breach_cost: Int) -> Int {
 fn RuleOutlook.forecast(edit self, condition: Size, breach_cost: Int) -> Int {
   tail = @tail
   cost = breach_cost * Int(@place(condition)) + @least_cost(breach_cost)
-  @left_of_kind[@kind_of[condition]] += 1
-  @left += 1
+  @put_back(condition)
   @tail = tail
   cost
+}
+
+fn RuleOutlook.put_back(edit self, condition: Size) {
+  @left_of_kind[@kind_of[condition]] += 1
+  @left += 1
 }
 
 // A later pass that's lost costs 1, and a breach costs more than losing them all.
@@ -192,11 +196,11 @@ pub fn Outlook.new(restrictions: [Restriction], seen: [Size], waiting: [Size]) -
   Outlook { rules: restrictions.map(it => RuleOutlook(it.rule, seen, waiting)) }
 }
 
-// Begins to count lost passes, for each rule that what's left can meet. Returns whether there are
-// any to lose.
-pub fn Outlook.look_ahead(edit self, later: Later) -> Bool {
+// Begins to count lost passes, for each rule that what's left can meet, or else for every rule.
+// Returns whether there are any to lose.
+pub fn Outlook.look_ahead(edit self, later: Later, for_every_rule: Bool = false) -> Bool {
   for edit rule in @rules {
-    if rule.unavoidable() == 0 { rule.crowding = rule.crowding_in(later) }
+    if for_every_rule or rule.unavoidable() == 0 { rule.crowding = rule.crowding_in(later) }
   }
 
   at_stake = @rules.sum(rule => rule.crowding?.passes else 0)
@@ -210,6 +214,14 @@ pub fn Outlook.place(edit self, condition: Size) -> Int {
   for edit rule in @rules { breaches += Int(rule.place(condition)) }
   @breach_cost * breaches
 }
+
+// Has the condition that was just placed come up once more.
+pub fn Outlook.put_back(edit self, condition: Size) {
+  for edit rule in @rules { rule.put_back(condition) }
+}
+
+// Whether there's a rule that no order of what's left can meet.
+pub fn Outlook.is_impossible(self) -> Bool { @rules.any(rule => rule.unavoidable() > 0) }
 
 // No order of what's left costs less than this. With one rule, some order costs just as much.
 pub fn Outlook.unavoidable(self) -> Int { @rules.sum(rule => rule.least_cost(@breach_cost)) }

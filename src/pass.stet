@@ -47,6 +47,8 @@ fn deal(declared: [Size]) -> List<Size> {
   queue
 }
 
+pub fn Pass.size(self) -> Int { @done.size + @waiting().size }
+
 pub fn Pass.completed(self) -> [Size] { @done }
 
 pub fn Pass.waiting(self) -> [Size] { @queue[@taken..] }

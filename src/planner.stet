@@ -23,7 +23,7 @@ pub fn plan(
   claim is_permutation(result.order, waiting)
 
   var start = Outlook(restrictions, seen, waiting), order = copy waiting
-  is_impossible = start.unavoidable() > 0
+  is_impossible = start.is_impossible()
   search(edit order, Int.max_value(), start, edit rng)
 
   // This comes second, so that aiming for a good ending can't lead the search into a breach.

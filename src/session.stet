@@ -1,6 +1,7 @@
 // Runs a design from its first trial to its last, and tells the transcript what happens.
 import random
 import ./conditions { Condition, Factor, Values, has_values }
+import ./deferral { Deferral }
 import ./design { Block, Design, Order, Stimulus, Track, stimulus_factor }
 import ./goal { Goal, Progress }
 import ./outlook { Later }
@@ -321,7 +322,7 @@ fn Session.run_pass(edit self, block: Block, depth: Int, number: Int, edit run: 
   claim continues_order(block, depth, old run.history, run.history)
   claim if succeeds { Subject.respond.calls.size == turns(depth).size }
 
-  var pass = new_pass(block), correct = 0
+  var pass = new_pass(block), correct = 0, deferral: Deferral? = none
   var cause = @arrange(block, number, run.history, edit pass)
   while pass.next() is not none {
     invariant is_within(depth)
@@ -336,9 +337,7 @@ fn Session.run_pass(edit self, block: Block, depth: Int, number: Int, edit run: 
 
     trial = @present(block, depth, number, cause, edit run, edit pass)
     if trial.response == :correct { correct += 1 }
-    if trial.response == :spoiled {
-      cause = @rearrange(block, number, run.history, edit pass) else cause
-    }
+    cause = @rearrange(block, number, run.history, trial, edit pass, edit deferral) else cause
   }
 
   @tallies[block.name].complete_passes += 1
@@ -470,7 +469,7 @@ fn Session.arrange(
 ) -> Cause {
   if block.order == :fixed { return :fixed_order }
 
-  later = Later { passes: block.passes - number, counts: pass.declared }
+  later = later_than(block, number, pass)
   if solver.is_for(block.restrictions, pass.declared) {
     edit own =
       @solvers.get_or_insert_by(block.name, () => Solver(block.restrictions, pass.declared))
@@ -482,29 +481,52 @@ fn Session.arrange(
 
   plan = planner.plan(block.restrictions, history.seen, pass.waiting(), edit @rng, later)
   pass.reorder_waiting(plan.order)
-  if plan.is_impossible { :impossible } else { :not_found }
+  cause_of(plan.is_impossible)
 }
 
 // In a longer pass, it would take minutes to shuffle all the rest after each spoiled trial.
 const longest_to_reshuffle = 10_000
 
-// Orders what's waiting after a spoiled trial. Returns the cause of any breaches, if that's new.
+// Keeps what's waiting in order after a trial. Returns the cause of any breaches, if that's new.
 fn Session.rearrange(
   edit self,
   block: Block,
   number: Int,
   history: History,
+  trial: Trial,
   edit pass: Pass,
+  edit deferral: Deferral?,
 ) -> Cause? {
-  size = pass.completed().size + pass.waiting().size
-  if block.order == :fixed or size <= longest_to_reshuffle or not block.restrictions.is_empty() {
+  is_spoiled = trial.response == :spoiled
+  if edit deferral is some(ongoing) {
+    ongoing.follow(trial.condition, is_spoiled)
+  } else if not is_spoiled {
+    return none
+  } else if block.order == :fixed or pass.size() <= longest_to_reshuffle {
     return @arrange(block, number, history, edit pass)
+  } else if block.restrictions.is_empty() {
+    // The others are in a random order already, so this is as fair as shuffling them all.
+    pass.swap_last(@rng.below(pass.waiting().size))
+    return none
+  } else {
+    deferral =
+      Deferral(block.restrictions, history.seen, pass.waiting(), later_than(block, number, pass))
   }
 
-  // The others are in a random order already, so this makes every order as likely as a shuffle
-  // does.
-  pass.swap_last(@rng.below(pass.waiting().size))
-  none
+  if edit deferral is some(ongoing) and ongoing.allows(pass.waiting()[0]) {
+    return if is_spoiled { cause_of(ongoing.is_impossible()) } else { none }
+  }
+
+  deferral = none
+  @arrange(block, number, history, edit pass)
+}
+
+fn later_than(block: Block, number: Int, pass: Pass) -> Later {
+  Later { passes: block.passes - number, counts: pass.declared }
+}
+
+fn cause_of(is_impossible: Bool) -> Cause {
+  if is_impossible { :impossible } else { :not_found }
 }
 
 fn Session.source_of(self, stimuli: Map<Text, Stimulus>, values: Values) -> Source {
