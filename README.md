@@ -163,15 +163,16 @@ A *track* is a staircase, or with `per`, its copy for one combination of values.
 | **Reversals and thresholds.** Every change of direction, and nothing else, is recorded as a reversal. The threshold is the correctly rounded mean of those left after `discard`, less the earliest if their number is odd. | |
 | **True record.** Each recorded trial has what the subject was shown and what they answered, and a completed block leaves none out. | |
 | **Balance.** In a completed block, at any depth, every pass has each combination as often as its copies times its weights, and no other. Spoiled trials don't count. There are as many passes as declared, unless the block has a goal. | Running every top-level block, and every inner block for each outer condition. Deciding whether a goal was met. The counts in the balance tables. |
+| **Copies.** A pass that's dealt in copies begins as that many equal stretches, each with its share of every condition. | Dealing a fixed block in its own number of copies, and keeping to that order. The order within a copy. |
 | **Size.** A pass is too large exactly when its crossing, weights and copies come to more than 1,000,000 entries. | The same limit on a staircase's tracks. |
-| **Restrictions.** In a block at any depth, every breach is recorded, and nothing else is. That counts spoiled trials, and earlier passes since the block was entered. A restriction covers just the conditions that its values pick out. | That the shuffle is fair, and avoids breaches in its own pass and in later ones. A breach's reason and trial number. The closing count of breaches. |
+| **Restrictions.** In a block at any depth, every breach is recorded, and nothing else is. That counts spoiled trials, and earlier passes since the block was entered. A restriction covers just the conditions that its values pick out. | That the shuffle is fair, and avoids breaches in its own pass and in later ones, for one restriction or for several together. A breach's reason and trial number. The closing count of breaches. |
 | **Many sessions.** Each seed is run once, in turn, with the same design and observer. Each session's length and thresholds go into the figures once, and a missing threshold never counts as a number. | That a seed gives the same session as it does alone. Counting a session's trials. |
 | **Figures for many sessions.** The mean and SD are correctly rounded, at any level. The worst seed is the lowest of those furthest from the level that they're compared with. A percentile is the length at its place, with the lowest seed that's as long. | Comparing with the true level, and asking for the right percentiles. |
 | **Verdict on many sessions.** Two parts are proved. Every breach and missed goal in a transcript is picked out, and nothing else. Each that's handed on is counted once for its session, with the first seed that had it. | Handing each session's own breaches and missed goals on to be counted. So "Every session went as designed" rests partly on tests. |
 
-The compiler checks that the program never reads the clock, an environment variable or the machine's random numbers. That a seed repeats its session is only tested.
+The compiler checks that the program never reads the clock, an environment variable or the machine's random numbers. That a seed repeats its session is only tested. It's also proved that a design or a script is only ever read with a limit of at most 20,000,000 bytes.
 
-While it runs, the program checks that each trial of a staircase has a track, that a track with `from` has started before it takes an answer, and that indexes and arithmetic stay in range. If a check fails, it stops.
+While it runs, the program checks that each trial of a staircase has a track, that a track with `from` has started before it takes an answer, that a pass divides evenly into its copies, and that indexes and arithmetic stay in range. If a check fails, it stops.
 
 The tests make up designs with nested blocks, goals, restrictions and staircases that start from each other, and compare the program with simpler ways to get the same answers:
 - Every printed line, and the exit code, is compared with a plain model, which takes only the shuffled order from the output. The scripts may run out.

@@ -19,10 +19,33 @@ pub fn Pass.new(declared: [Size], copies: Count = 1) -> Pass {
   require every count in declared { count % copies == 0 }
   claim result.declared == declared and result.completed().is_empty()
 
+  // Rule 17.
+  claim every number in 0..copies {
+    every condition, count in declared {
+      stretch(result.waiting(), result.waiting().size / copies, number).count(it => it == condition)
+        == count / copies
+    }
+  }
+
   one_copy = deal(declared.map(count => count / copies))
   var queue = List<Size>()
-  for _ in 0..copies { queue.extend(one_copy) }
+  for dealt in 0..copies {
+    invariant every condition in queue { condition < declared.size }
+    invariant every condition, count in declared {
+      queue.count(it => it == condition) == dealt * (count / copies)
+    }
+
+    invariant queue.size == dealt * one_copy.size
+    invariant every number in 0..dealt { stretch(queue, one_copy.size, number) == one_copy }
+
+    queue.extend(one_copy)
+  }
+
   Pass { declared, queue }
+}
+
+spec fn stretch(order: [Size], size: Int, number: Int) -> [Size] {
+  order[number * size..(number + 1) * size]
 }
 
 // Deals the conditions out in rounds, in the order they were declared, as in ABCABCA.
