@@ -1,7 +1,7 @@
 # Notes
 
 ## Open questions about the spec
-- What if the threshold plus the number after `from` is outside the staircase's range? The ticket says that the track starts at that level, and rule 5 that it never leaves its range. Rule 5 wins, so it starts at the nearer end, and the usual line gives that level. Should there be a warning too? There's none, since "Take care" counts moves, and starting isn't one.
+- Should a block keep a recorded seed's order when an earlier block of its session gets a new one? All the blocks draw on one stream of random numbers, so it doesn't. A session is unchanged only if it has no shuffled pass of up to 16 entries and 8 conditions with several restrictions, no fixed block with both weights and copies, and no spoiled trial in a shuffled pass of over 10,000. A stream for each block would change every recorded seed.
 
 ## Rules that must always hold
 1. A response moves only the staircase that produced its trial.
@@ -17,7 +17,7 @@
 11. Such a summary reports every restriction that was broken and every goal that was missed, and no other.
 12. A track with `from` takes its start once in a session, just before its first trial, even if that's spoiled. Starting isn't a move or a reversal, and uses up no step size.
 13. Once a track has started, nothing that happens to the other staircase affects it.
-14. A design without `from` rehearses exactly as it did before there was such a line.
+14. A seed that I've recorded keeps its session, with or without `from`, unless I've allowed new orders for one of its blocks.
 15. A `#` that touches a word never silently drops part of a statement.
 16. With nothing spoiled, a shuffled block of at most 16 entries and 8 conditions in a pass never breaks a restriction if its passes so far could have been shuffled to meet them all.
 17. With a fixed order and nothing spoiled, each copy in turn has every condition as often as its weights say.

@@ -128,7 +128,7 @@ Several restrictions are treated together in the same way if a pass has at most 
 
 The threshold is the mean level of the remaining reversals, less the earliest if their number is odd. A track carries on through all the blocks that show it. A staircase may have at most 1,000,000 tracks, even if it's never shown, and one with more is refused at its first line.
 
-With `from coarse`, a track takes its start just before its first trial, from the threshold that `coarse` has at that moment. If there's none yet, it uses its own `start`, which is still required, with nothing added. A start that would be outside the `range` is at its nearer end. This happens once in a session, even if that trial is spoiled, and nothing that happens to `coarse` afterward affects the track. Starting isn't a move or a reversal, uses up no step size, and doesn't change the exit code. One of these is printed under the trial's row:
+With `from coarse`, a track takes its start just before its first trial, from the threshold that `coarse` has at that moment. If there's none yet, it uses its own `start`, which is still required, with nothing added. A start that would be outside the `range` is at its nearer end, with no warning, since "Take care" counts only moves. This happens once in a session, even if that trial is spoiled, and nothing that happens to `coarse` afterward affects the track. Starting isn't a move or a reversal, uses up no step size, and doesn't change the exit code. One of these is printed under the trial's row:
 
     fine starts at 0.35, from the threshold of coarse, 0.25
     fine starts at 0.8, since coarse has no threshold yet
