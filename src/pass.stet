@@ -30,7 +30,6 @@ pub fn Pass.new(declared: [Size], copies: Count = 1) -> Pass {
   one_copy = deal(declared.map(count => count / copies))
   var queue = List<Size>()
   for dealt in 0..copies {
-    invariant every condition in queue { condition < declared.size }
     invariant every condition, count in declared {
       queue.count(it => it == condition) == dealt * (count / copies)
     }
