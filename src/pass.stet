@@ -19,7 +19,7 @@ pub fn Pass.new(declared: [Size], copies: Count = 1) -> Pass {
   require every count in declared { count % copies == 0 }
   claim result.declared == declared and result.completed().is_empty()
 
-  // Rule 17.
+  // Rule 3, for each copy.
   claim every number in 0..copies {
     every condition, count in declared {
       stretch(result.waiting(), result.waiting().size / copies, number).count(it => it == condition)

@@ -74,8 +74,8 @@ pub fn run(design: Design, take rng: random.Rng) -> Session {
     has_taken(Staircase(track.procedure), answers_to(at), result.staircases[at])
   }
 
-  // Rules 12 and 13: just a track with an origin has a start, which its first trial announces, and
-  // which never changes. From there on, its level follows from its own answers.
+  // Rule 12: just a track with an origin has a start, which its first trial announces, and which
+  // never changes. From there on, its level follows from its own answers.
   claim every at, track in design.tracks {
     has_started(Staircase(track.procedure), starts_of(at), result.staircases[at])
   }
