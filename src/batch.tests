@@ -1,17 +1,6 @@
 // These tests run the real main with --sessions, on a simulated machine.
-import server/scenarios { CommandResult, run_command, write_file }
-import ./main
-
-// Runs the command on a design, in which a semicolon stands for a line break.
-fn rehearsal(design: Str, arguments: Str) -> CommandResult {
-  var outcome = CommandResult {}
-  scenarios.run(main.main, autostart: false, () => {
-    write_file("design", design.replace(";", "\n"))
-    outcome = run_command("design {arguments}")
-  })
-
-  outcome
-}
+import server/scenarios { CommandResult }
+import ./end_to_end/rehearsal { rehearsal }
 
 const dim: Str = """
   staircase dim \{; start 0.5; range 0 1; steps 0.1; down 1; }

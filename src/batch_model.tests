@@ -1,8 +1,8 @@
 // Checks a summary of many sessions against one that's scraped from the single rehearsal of each
 // seed. It's written from README.md and NOTES.md, and calls nothing of the program's but main.
 import random
-import server/scenarios { CommandResult, run_command, write_file }
-import ./main
+import server/scenarios
+import ./end_to_end/rehearsal { rehearsal }
 import ./sketch
 
 // What one rehearsal printed, with one space between the cells of a table.
@@ -158,15 +158,12 @@ fn check_summary(seed: u64) {
   first = u64(rng.below(1000))
   last = first + u64(count - 1)
 
-  var singles = List<Single>(), summary = CommandResult {}
-  scenarios.run(main.main, autostart: false, () => {
-    write_file("design", design)
-    summary = run_command("design --observer model --seed {first} --sessions {count}")
-    for own in first..=last {
-      alone = run_command("design --observer model --seed {own}")
-      singles.push(Single { seed: own, exit_code: alone.exit_code, lines: squeezed(alone.stdout) })
-    }
-  })
+  summary = rehearsal(design, "--observer model --seed {first} --sessions {count}")
+  var singles = List<Single>()
+  for own in first..=last {
+    alone = rehearsal(design, "--observer model --seed {own}")
+    singles.push(Single { seed: own, exit_code: alone.exit_code, lines: squeezed(alone.stdout) })
+  }
 
   seeds = if count == 1 { "seed {first}" } else { "seeds {first} to {last}" }
   title = "Rehearsal of {sessions(count)} with the observer model, {seeds}"

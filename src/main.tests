@@ -1,19 +1,7 @@
 // These tests run the real main on a simulated machine.
-import server/scenarios { CommandResult, run_command, write_file }
-
-// Runs the command on a design, in which a semicolon stands for a line break.
-fn rehearsal(design: Str, arguments: Str, input: Str = "") -> CommandResult {
-  var outcome = CommandResult {}
-  scenarios.run(main, autostart: false, () => {
-    write_file("design", design.replace(";", "\n"))
-    outcome = run_command("design {arguments}", input: input)
-  })
-
-  outcome
-}
-
-fn scripted(design: Str, responses: Str) -> CommandResult {
-  rehearsal(design, "--responses -", responses)
+import server/scenarios { CommandResult }
+import ./end_to_end/rehearsal {
+  column, lines_with, refusal, rehearsal, scripted, stimuli, transcript,
 }
 
 const sides: Str =
@@ -43,9 +31,6 @@ test "every trial is printed, and a spoiled one comes round again" with scenario
       """,
   }
 }
-
-// What's printed below the first line, which names the seed.
-fn transcript(outcome: CommandResult) -> Text { outcome.stdout.lines()[1..].join("\n") }
 
 test "the seed decides the order" with scenarios {
   design = "block b \{; show 1 2 3 4 5 6; }"
@@ -106,11 +91,6 @@ test "interleaved staircases each follow their own responses" with scenarios {
 
     The session went as designed, in 7 trials.
     """
-}
-
-// The lines of the output that contain `part`, without their indentation.
-fn lines_with(outcome: CommandResult, part: Str) -> List<Text> {
-  outcome.stdout.lines().filter(line => line.contains(part)).map(line => copy line.trim())
 }
 
 const nested: Str = """
@@ -348,8 +328,7 @@ test "alternating eyes and keeping catch trials apart are met together" with sce
 
 // The first letter of each trial's cue, in words of `pass_size` letters.
 fn cues(outcome: CommandResult, pass_size: Int) -> Text {
-  rows = lines_with(outcome, "valid").filter(line => line[0].is_digit() or line.contains(" > "))
-  letters = rows.map(row => if row.contains("invalid") { "i" } else { "v" })
+  letters = column(outcome, "cue").map(cue => copy cue.first_bytes(1))
   letters.chunks(pass_size).map(pass => pass.join("")).join(" ")
 }
 
@@ -388,7 +367,10 @@ test "a block of blocks looks ahead too" with scenarios {
     block runs \{; cross cue; repeat 2; at most 2 in a row of cue; block one \{; show 1; }; }
     """
   outcome = rehearsal(design, "--responses - --seed {each(1..=20)}", "c*8")
-  expect cues(outcome, 4) == "vviv vivv" and outcome.exit_code == 0
+  titles = lines_with(outcome, " > ")
+  expect titles.map(title => if title.contains("invalid") { "i" } else { "v" }).join("")
+    == "vvivvivv"
+  expect outcome.exit_code == 0
 }
 
 test "the last pass may end in any way that the restriction allows" with scenarios {
@@ -413,10 +395,6 @@ test "what's shuffled again after a spoiled trial looks ahead too" with scenario
 
 const too_many_entries: Str = "one pass of this block has more than the limit of 1,000,000 entries"
 const too_many_tracks: Str = "this staircase has more than the limit of 1,000,000 tracks"
-
-fn refusal(line: Int, message: Str) -> CommandResult {
-  CommandResult { exit_code: 2, stderr: "trials: design:{line}: {message}\n" }
-}
 
 test "a slip in a block's copies is refused at that block, before any trial" with scenarios {
   copies = each("1000001", "9999999999", "9".repeat(30))
@@ -455,7 +433,7 @@ test "a pass of just 1,000,000 runs, whatever its repeats and spoiled trials" wi
     block most \{; cross cue; show 1; copies 250000; repeat 5; order fixed; }
     """
   outcome = scripted(design, "c w s")
-  expect outcome.exit_code == 1 and cues(outcome, 3) == "viv"
+  expect outcome.exit_code == 1 and column(outcome, "cue") == ["valid", "invalid", "valid"]
   expect lines_with(outcome, "stimulus=1") == [
     "cue=valid stimulus=1      750000     1     100%        1",
     "cue=invalid stimulus=1    250000     1       0%        0",
@@ -875,14 +853,6 @@ test "so are two beside a run that nothing ends, for as long as that allows" wit
   expect rehearsal(design, "--responses - --seed {each(1..=5)}", "w*32 c*16").exit_code == 0
 }
 
-// The stimulus of each trial in a block that crosses nothing.
-fn stimulus_list(outcome: CommandResult) -> List<Text> {
-  rows = outcome.stdout.lines().map(line => line.words().list().map(word => copy word))
-  rows.filter(row => row.size > 4 and row[0].to_int() is not none).map(row => row[2])
-}
-
-fn stimuli(outcome: CommandResult) -> Text { stimulus_list(outcome).join("") }
-
 test "a recorded seed keeps its order in a shuffled pass that the solver doesn't order"
     with scenarios {
   pairs = "at most 2 in a row of stimulus"
@@ -966,7 +936,7 @@ test "in a long pass, a spoiled trial is as likely to come back at one place as 
   set_time_limit(120s)
   restriction = each("", "at most 1 in a row of stimulus")
   design = "block b \{; show {List.filled_by(12_000, at => "{at}").join(" ")}; {restriction}; }"
-  shown = stimulus_list(scripted(design, "s c ".repeat(1000) + "c*11000"))
+  shown = column(scripted(design, "s c ".repeat(1000) + "c*11000"), "stimulus")
   spoiled = Set.of(List.filled_by(1000, at => shown[2 * at]))
 
   // About 915 are still waiting after those, and the margin is four standard errors.

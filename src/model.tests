@@ -2,8 +2,8 @@
 // and NOTES.md and calls nothing of the program's. It takes only the shuffled order from the
 // output.
 import random
-import server/scenarios { CommandResult, run_command, write_file }
-import ./main
+import server/scenarios
+import ./end_to_end/rehearsal { scripted }
 import ./sketch { Block, Factor, Restriction, Sketch, Staircase, Words }
 
 type Answer = correct | wrong | spoiled
@@ -445,13 +445,7 @@ fn Model.session(edit self, blocks: [Block]) -> u8 {
 }
 
 fn check_session(drawn: Sketch, script: [Answer], seed: u64) {
-  var outcome = CommandResult {}
-  scenarios.run(main.main, autostart: false, () => {
-    write_file("design", drawn.text)
-    outcome =
-      run_command("design --responses - --seed {seed}", input: script.map(it => it.name).join(" "))
-  })
-
+  outcome = scripted(drawn.text, script.map(it => it.name).join(" "), seed)
   var model = Model { unread: Deque(), script, tracks: drawn.staircases.flat_map(tracks_of) }
   for line in outcome.stdout.lines() {
     if not line.is_blank() { model.unread.push_back(line.words().list().join(" ")) }
