@@ -1,6 +1,6 @@
-// These tests run the real main with --sessions, on a simulated machine.
+// The summary that --sessions prints. src/batch_model.tests checks it on drawn designs.
 import server/scenarios { CommandResult }
-import ./end_to_end/rehearsal { rehearsal }
+import ./rehearsal { rehearsal }
 
 const dim: Str = """
   staircase dim \{; start 0.5; range 0 1; steps 0.1; down 1; }
@@ -32,7 +32,7 @@ test "sessions that all go as designed get only a summary" with scenarios {
   }
 }
 
-test "so does one session, even with the last seed" with scenarios {
+test "one session with --sessions gets only a summary, even with the last seed" with scenarios {
   expect rehearsal(dim, "--observer keen --seed {last_seed} --sessions 1") == CommandResult {
     stdout: """
       Rehearsal of 1 session with the observer keen, seed 18446744073709551615
@@ -110,7 +110,7 @@ test "a true level may be out of reach, or have no estimates beside it" with sce
   expect first_track(brief) == ["dim", "0", "-", "-", "0.3", "-", "-"]
 }
 
-test "broken restrictions are listed, and then missed goals" with scenarios {
+test "a summary of many lists broken restrictions, and then missed goals" with scenarios {
   design = """
     factor side: left right
     block main \{; cross side; show 1; order fixed; repeat up to 2 until 100% correct
@@ -176,7 +176,7 @@ test "a wrong use of --sessions is refused by name" with scenarios {
   expect outcome.exit_code == 2 and outcome.stdout == "" and outcome.stderr.contains("--sessions")
 }
 
-test "the seeds may end at the last one" with scenarios {
+test "the seeds of many sessions may end at the last one" with scenarios {
   outcome = rehearsal(dim, "--observer keen --seed 18446744073709551613 --sessions 3")
   expect outcome.exit_code == 0
   expect outcome.stdout.contains("seeds 18446744073709551613 to {last_seed}\n")
