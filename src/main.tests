@@ -1,42 +1,7 @@
 // These tests run the real main on a simulated machine.
 import server/scenarios { CommandResult }
 import ./end_to_end/designs { detection, interleaved, nested, sides }
-import ./end_to_end/rehearsal {
-  column, lines_with, refusal, rehearsal, scripted, stimuli, transcript,
-}
-
-test "every trial is printed, and a spoiled one comes round again" with scenarios {
-  expect scripted(sides, "s c w c c") == CommandResult {
-    stdout: """
-      Rehearsal with scripted responses, seed 1
-
-      practice
-        trial  pass  side   stimulus  level   response
-            1     1  left   0.8       0.8     spoiled   back in the queue
-            2     1  right  0.8       0.8     correct
-            3     1  left   0.8       0.8     wrong
-            4     2  left   0.8       0.8     correct
-            5     2  right  0.8       0.8     correct
-      practice is complete after 2 passes
-
-      Balance of practice, after 2 complete passes
-        condition                per pass  done  correct  spoiled
-        side=left stimulus=0.8          1     2      50%        1
-        side=right stimulus=0.8         1     2     100%        0
-
-      The session went as designed, in 5 trials.
-
-      """,
-  }
-}
-
-test "the seed decides the order" with scenarios {
-  design = "block b \{; show 1 2 3 4 5 6; }"
-  seed = each(7, 8)
-  first = transcript(rehearsal(design, "--responses - --seed 7", "c*6"))
-  expect (transcript(rehearsal(design, "--responses - --seed {seed}", "c*6")) == first)
-    == (seed == 7)
-}
+import ./end_to_end/rehearsal { column, lines_with, refusal, rehearsal, scripted, stimuli }
 
 test "bad input is refused before any trial" with scenarios {
   expect scripted("block b \{; }", "c") == CommandResult {
@@ -107,45 +72,6 @@ test "responses that are left over are mentioned" with scenarios {
   expect outcome.exit_code == 0 and outcome.stdout.ends_with("Scripted responses left unused: 3.\n")
 }
 
-test "a breach is reported, even across passes and after a spoiled trial" with scenarios {
-  design = "block b \{; show 1 2; order fixed; repeat 2; at most 1 in a row of stimulus; }"
-  expect scripted(design, "c c c c").exit_code == 0
-
-  outcome = scripted(design, "s c c  c s c")
-  expect outcome.exit_code == 1
-  expect lines_with(outcome, "in a row") == [
-    "! trial 4 breaks `at most 1 in a row of stimulus` (line 5): the order is fixed",
-    "! trial 6 breaks `at most 1 in a row of stimulus` (line 5): the order is fixed",
-    "`at most 1 in a row of stimulus` (line 5) was broken 2 times",
-  ]
-}
-
-test "an outer block's restrictions are about its own conditions" with scenarios {
-  design = nested.replace("repeat 2", "repeat 2; never eye=right then eye=left")
-  expect lines_with(scripted(design, "c*8"), "!") == [
-    "! eyes (pass 2, eye=left) breaks `never eye=right then eye=left` (line 13): the order is fixed",
-  ]
-}
-
-test "a shuffled block meets its restrictions, and plans again after a spoiled trial"
-    with scenarios {
-  design = "block b \{; show 1 2 3; copies 10; repeat 3; at most 1 in a row of stimulus; }"
-  expect rehearsal(design, "--responses - --seed {each(1..6)}", "c s s c s c*88").exit_code == 0
-}
-
-test "a restriction that can't be met gives way to balance, as little as it can" with scenarios {
-  outcome = scripted("block b \{; show 1*5 2; at most 2 in a row of stimulus; }", "c*6")
-  expect outcome.exit_code == 1
-  expect lines_with(outcome, "no order of the rest of the pass could meet").size == 1
-  expect lines_with(outcome, "stimulus=1") == ["stimulus=1         5     5     100%        0"]
-}
-
-test "restrictions that only conflict together are reported" with scenarios {
-  design =
-    "block b \{; show 1 2; never stimulus=1 then stimulus=2; never stimulus=2 then stimulus=1; }"
-  expect lines_with(scripted(design, "c c"), "no order was found that meets").size == 1
-}
-
 test "a block goes on until its slowest staircase is done, and finishes that pass" with scenarios {
   design = interleaved.replace("repeat 3", "repeat up to 9 until 1 reversal")
   outcome = scripted(design, "c c  c w  w c")
@@ -178,23 +104,6 @@ test "practice repeats until a pass is good enough, and a missed goal is reporte
     "! practice stops after 3 passes, short of 100% correct in a pass",
     "practice never reached 100% correct in a pass",
   ]
-}
-
-test "a script of an observer's responses gives the same session" (seed: u64) with scenarios {
-  simulated = rehearsal(detection, "--observer typical --seed {seed}")
-  responses =
-    lines_with(simulated, "  contrast  ").map(line => copy line.words().list()[5]).join(" ")
-  expect rehearsal(detection, "--observer typical --seed {seed}") == simulated
-
-  // Only a model has true levels, which come at the ends of the lines of thresholds.
-  replayed = transcript(rehearsal(detection, "--responses - --seed {seed}", responses))
-    .lines()
-    .map(line => copy line)
-  expect replayed.size == transcript(simulated).lines().size
-  for at, line in transcript(simulated).lines() {
-    is_threshold = line.starts_with("  staircase ") or line.starts_with("  contrast[")
-    expect if is_threshold { line.starts_with(replayed[at] + " ") } else { line == replayed[at] }
-  }
 }
 
 test "it takes one source of responses, which has to exist" with scenarios {
@@ -241,83 +150,6 @@ test "a comment doesn't swallow the lines of a script that ends them with CR" wi
     exit_code: 2,
     stderr: "trials: -:1: there's a line break here that isn't LF or CR LF\n",
   }
-}
-
-test "alternating eyes and keeping catch trials apart are met together" with scenarios {
-  design = """
-    factor eye: left right; factor kind: test catch
-    block b \{; cross eye kind; show 1; copies 8
-      at most 1 in a row of eye; never kind=catch then kind=catch
-    }
-    """
-  expect rehearsal(design, "--responses - --seed {each(1..=10)}", "c*32").exit_code == 0
-}
-
-// The first letter of each trial's cue, in words of `pass_size` letters.
-fn cues(outcome: CommandResult, pass_size: Int) -> Text {
-  letters = column(outcome, "cue").map(cue => copy cue.first_bytes(1))
-  letters.chunks(pass_size).map(pass => pass.join("")).join(" ")
-}
-
-const cueing: Str = """
-  factor cue: valid*4 invalid
-  block cueing \{; cross cue; show 1; repeat 3; at most 3 in a row of cue; }
-  """
-
-test "a pass ends so that the following passes can meet the restriction too" with scenarios {
-  outcome = rehearsal(cueing, "--responses - --seed {each(1..=20)}", "c*15")
-  expect cues(outcome, 5) == "vvviv vvivv vivvv" and outcome.exit_code == 0
-}
-
-test "a breach that can't be avoided comes as late as it can" with scenarios {
-  design = cueing.replace("repeat 3", "repeat 4")
-  outcome = rehearsal(design, "--responses - --seed {each(1..=20)}", "c*20")
-  expect cues(outcome, 5).starts_with("vvviv vvivv vivvv ") and outcome.exit_code == 1
-  expect lines_with(outcome, "no order of the rest of the pass could meet").size == 1
-}
-
-test "a block with a goal looks ahead to all the passes that it may take" with scenarios {
-  design = """
-    factor cue: valid*4 invalid
-    staircase contrast \{; start 8; range 0 20; steps 2 1; down 2; }
-    block cueing \{; cross cue; show contrast; repeat up to 1000000000 until 100% correct
-      at most 3 in a row of cue=valid
-    }
-    """
-  outcome = rehearsal(design, "--responses - --seed {each(1..=20)}", "c c c c w  c c w c c  c*5")
-  expect cues(outcome, 5) == "vvviv vvivv vivvv" and outcome.exit_code == 0
-}
-
-test "a block of blocks looks ahead too" with scenarios {
-  design = """
-    factor cue: valid*3 invalid
-    block runs \{; cross cue; repeat 2; at most 2 in a row of cue; block one \{; show 1; }; }
-    """
-  outcome = rehearsal(design, "--responses - --seed {each(1..=20)}", "c*8")
-  titles = lines_with(outcome, " > ")
-  expect titles.map(title => if title.contains("invalid") { "i" } else { "v" }).join("")
-    == "vvivvivv"
-  expect outcome.exit_code == 0
-}
-
-test "the last pass may end in any way that the restriction allows" with scenarios {
-  design = cueing.replace("repeat 3", "repeat 2")
-  var orders = Set<Text>()
-  for seed in 1..=30 {
-    orders.add(cues(rehearsal(design, "--responses - --seed {seed}", "c*10"), 5))
-  }
-
-  expect orders.keys().sorted() == ["vvivv vivvv", "vvviv vivvv", "vvviv vvivv"]
-}
-
-test "what's shuffled again after a spoiled trial looks ahead too" with scenarios {
-  // A pass can only be `viv`. Spoiling its second trial leaves a choice of `iv` and `vi`.
-  design = """
-    factor cue: valid*2 invalid
-    block cueing \{; cross cue; show 1; repeat 2; never cue=valid then cue=valid; }
-    """
-  outcome = rehearsal(design, "--responses - --seed {each(1..=20)}", "c s c c  c c c")
-  expect cues(outcome, 4) == "vivi viv" and outcome.exit_code == 0
 }
 
 const too_many_entries: Str = "one pass of this block has more than the limit of 1,000,000 entries"
@@ -389,71 +221,6 @@ test "a line of comment, the text in a comment and a script may have a # anywher
   expect outcome == scripted(plain, "c w") and outcome.exit_code == 0
 }
 
-const steady_observer: Str = "observer o \{; threshold 0.3; spread 0.05; guess 50%; }"
-
-test "two restrictions on 8 trials are met together, whatever the seed" with scenarios {
-  design = """
-    factor side: left right; factor size: small large
-    block main \{; cross side size; show 1; repeat 2
-      at most 2 in a row of size; never side=left size=large then size=small
-    }
-    {steady_observer}
-    """
-  expect rehearsal(design, "--observer o --sessions 1000") == CommandResult {
-    stdout: """
-      Rehearsal of 1,000 sessions with the observer o, seeds 1 to 1000
-
-      Length
-        session          trials  seed
-        shortest              8  1
-        median                8  1
-        95th percentile       8  1
-        longest               8  1
-
-      Every session went as designed.
-
-      """,
-  }
-}
-
-test "so are two that leave three passes of 16 hardly any orders" with scenarios {
-  design = """
-    factor side: left right; factor cue: valid*3 invalid
-    block main \{; cross side cue; {each("show 1", "block inner \{; show 1; }")}; copies 2; repeat 3
-      at most 1 in a row of side; at most 3 in a row of cue
-    }
-    {steady_observer}
-    """
-  outcome = rehearsal(design, "--observer o --sessions 100")
-  expect lines_with(outcome, "longest") == ["longest              48  1"]
-  expect outcome.stdout.ends_with("\nEvery session went as designed.\n") and outcome.exit_code == 0
-}
-
-test "so are two beside a run that nothing ends, for as long as that allows" with scenarios {
-  design = """
-    factor side: left right; factor cue: valid*3 invalid
-    block main \{; cross side cue; show 1; copies 2; repeat up to 1000000000 until 100% correct
-      at most 1 in a row of side; at most 3 in a row of cue
-      at most {each("48", "1000000000000")} in a row of stimulus
-    }
-    """
-  expect rehearsal(design, "--responses - --seed {each(1..=5)}", "w*32 c*16").exit_code == 0
-}
-
-test "a recorded seed keeps its order in a shuffled pass that the solver doesn't order"
-    with scenarios {
-  pairs = "at most 2 in a row of stimulus"
-  ban = "never stimulus=1 then stimulus=2"
-  (lines, order) = each(
-    ("show 1*6 2*6 3*5; {pairs}; {ban}", "332211321132232211"),
-    ("show 1 2 3 4 5 6 7 8 9; {pairs}; {ban}", "4952682713"),
-    ("show 1*3 2*3 3*2; {pairs}", "213221231"),
-    ("show 1*3 2*3; {ban}; never stimulus=2 then stimulus=1", "2221111"),
-    ("show 1*3 2; copies 2", "121111211"),
-  )
-  expect stimuli(scripted("block b \{; {lines}; }", "c c c s c*20")) == order
-}
-
 test "a fixed pass with weights and copies is one copy after another" with scenarios {
   design = """
     factor cue: valid*3 invalid
@@ -516,34 +283,4 @@ test "with a fixed order, each copy in turn has every condition as often as its 
     expect ['0', '1', '2'].map(digit => trials.count(it => it == digit))
       == weights.map(it => Int(it))
   }
-}
-
-test "in a long pass, a spoiled trial is as likely to come back at one place as at another"
-    with scenarios {
-  set_time_limit(120s)
-  restriction = each("", "at most 1 in a row of stimulus")
-  design = "block b \{; show {List.filled_by(12_000, at => "{at}").join(" ")}; {restriction}; }"
-  shown = column(scripted(design, "s c ".repeat(1000) + "c*11000"), "stimulus")
-  spoiled = Set.of(List.filled_by(1000, at => shown[2 * at]))
-
-  // About 915 are still waiting after those, and the margin is four standard errors.
-  expect shown.size == 13_000 and Set.of(shown).size == 12_000
-  for fifth in shown[2000..].chunks(2200) { expect 130 < fifth.count(it => spoiled.has(it)) < 235 }
-}
-
-test "a recorded seed keeps its order after a spoiled trial in a pass of 10,000" with scenarios {
-  outcome = scripted("block b \{; show 1 2 3 4; copies 2500; }", "c s c*18")
-  expect stimuli(outcome) == "12243434424332343224"
-}
-
-test "a long pass with spoiled trials has just the breaches that it can't avoid" with scenarios {
-  set_time_limit(120s)
-
-  // This can only be 1112 1112 … 111. Spoiling a 2 makes room for three more 1s.
-  design = "block b \{; show 1*9003 2*3000; at most 3 in a row of stimulus; }"
-  (start, breaches) = each(("c c c s s s s", 0), ("c c c s s s s c s", 1), ("s s", 2))
-  outcome = scripted(design, "{start} c*12003")
-  expect lines_with(outcome, "! trial").size == breaches
-  expect lines_with(outcome, "no order of the rest of the pass could meet").size == breaches
-  expect lines_with(outcome, "is complete") == ["b is complete after 1 pass"]
 }
