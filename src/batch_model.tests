@@ -178,7 +178,7 @@ test "a summary agrees with the single rehearsals of its seeds" (seed: u64) with
 }
 
 // A quick run of the tests gives the one above just a few seeds.
-test "so it does for the first 100 designs" with scenarios {
+test "summaries of the first 100 designs agree with their single rehearsals" with scenarios {
   set_time_limit(120s)
   check_summary(u64(each(0..100)))
 }

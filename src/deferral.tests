@@ -1,7 +1,7 @@
 import random
 import ./orders { Midway, best_orders, breaches_in, crowded_rules, draw_midway, restricted }
 
-test "whatever is spoiled, it allows only what begins one of the best orders of the rest" {
+test "whatever is spoiled, a deferral allows only what begins one of the best orders of the rest" {
   restrictions = restricted([crowded_rules[each(0..crowded_rules.size)]])
   var rng = random.new(1)
   for _ in 0..200 {

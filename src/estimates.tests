@@ -36,7 +36,7 @@ test "the largest levels lose no decimals" {
   expect apart.mean() == 0 and apart.deviation() == most
 }
 
-test "the furthest may be on either side, and a tie goes to the lowest seed" {
+test "the furthest estimate may be on either side, and a tie goes to the lowest seed" {
   expect of([2, 5, 1, 5, 1]).furthest_from(2.9)?.seed == 2
   expect of([2, 5, 1, 5, 1]).furthest_from(3.1)?.seed == 3
   expect of([2, 5, 1, 5, 1]).furthest_from(3)?.seed == 2

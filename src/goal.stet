@@ -25,7 +25,7 @@ pub fn Goal.describe(self) -> Text {
   }
 }
 
-test "every track has to get there" {
+test "a goal of reversals is met only once every track has them" {
   expect Goal.reversals(2).is_met(Progress { reversals: [2, 5], correct: 0, answered: 1 })
   expect not Goal.reversals(2).is_met(Progress { reversals: [1, 5], correct: 0, answered: 1 })
 }

@@ -25,7 +25,7 @@ test "a level is written without needless zeros" {
   expect text(0.25) == "0.25" and text(-30) == "-30" and text(0) == "0"
 }
 
-test "what's written reads back" (level: Level) { expect read(text(level)) == level }
+test "a level that's written reads back" (level: Level) { expect read(text(level)) == level }
 
 test "a level that would be rounded or doesn't fit is refused" {
   expect read(each("0.0000001", "1000000000000", "-1000000000000", "faint", "")) is none
@@ -35,6 +35,6 @@ test "a difference is written like a level" (one: Level, other: Level) {
   expect difference_text(one, other) == text(one - other) and difference_text(one, one) == "0"
 }
 
-test "so is one that's too large for a Millionths" {
+test "a difference that's too large for a Millionths is written in full" {
   expect difference_text(-900_000_000_000.05, 9_000_000_000_000) == "-9900000000000.05"
 }

@@ -473,23 +473,24 @@ test "a session of any shape agrees with a plain model" (seed: u64) with scenari
 }
 
 // A quick run of the tests gives the one above just a few seeds.
-test "the first 150 shapes agree with it on every run" with scenarios {
+test "sessions of the first 150 shapes agree with the plain model" with scenarios {
   seed = u64(each(0..150))
   check_session(sketch.draw(seed), draw_script(seed), seed)
 }
 
-test "a block with one restriction on a lopsided factor agrees with it" with scenarios {
+test "a block with one restriction on a lopsided factor agrees with the plain model"
+    with scenarios {
   seed = u64(each(0..200))
   check_session(sketch.draw_lopsided(seed), draw_script(seed), seed)
 }
 
-test "a small block with several restrictions agrees with it" with scenarios {
+test "a small block with several restrictions agrees with the plain model" with scenarios {
   seed = u64(each(0..200))
   script = draw_script(seed)
   check_session(sketch.draw_tangled(seed), each(script, script.filter(it => it != :spoiled)), seed)
 }
 
-test "staircases that start from each other agree with it" with scenarios {
+test "staircases that start from each other agree with the plain model" with scenarios {
   seed = u64(each(0..200))
   check_session(sketch.draw_linked(seed), draw_script(seed), seed)
 }
@@ -557,8 +558,11 @@ fn Shape.sketch(self) -> Sketch {
   Sketch { text, staircases: [dim], blocks: [block] }
 }
 
-test "one tightly restricted block agrees with it" (shape: Shape, answers: List<Answer>, seed: u64)
-    with scenarios {
+test "one tightly restricted block agrees with the plain model" (
+  shape: Shape,
+  answers: List<Answer>,
+  seed: u64,
+) with scenarios {
   // Repeating the answers makes long sessions, and the correct ones are enough to finish.
   check_session(
     shape.sketch(),
@@ -567,7 +571,7 @@ test "one tightly restricted block agrees with it" (shape: Shape, answers: List<
   )
 }
 
-test "so does a session of over a thousand trials" with scenarios {
+test "a session of over a thousand trials agrees with the plain model" with scenarios {
   shape = Shape { weight: 3, copies: 3, passes: 3, down: 1, up: 1, limit: 1, is_fixed: true }
   check_session(shape.sketch(), List.filled(1000, Answer.spoiled) + draw_script(1), 1)
 }

@@ -190,7 +190,7 @@ test "with later passes, a lone restriction gets one of the best of all orders" 
   }
 }
 
-test "each of those best orders is about as likely" {
+test "each of a lone restriction's best orders is about as likely" {
   restrictions = restricted([crowded_rules[each(0..crowded_rules.size)]])
   var rng = random.new(2)
   for _ in 0..30 {

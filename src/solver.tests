@@ -2,7 +2,7 @@ import ./orders {
   Midway, best_orders, breaches_in, crowded_rules, draw_midway, orders_of, restricted,
 }
 
-test "it gives one of the best of all orders, or none if they all have a breach" {
+test "the full search gives one of the best of all orders, or none if they all have a breach" {
   second = each(1..crowded_rules.size)
   restrictions = restricted([crowded_rules[each(0..second)], crowded_rules[second]])
   var rng = random.new(1), solvers = Map<List<Size>, Solver>()
@@ -24,7 +24,7 @@ fn expect_even(best: [List<Size>], draw: fn() -> List<Size>?) {
   expect counts.size == best.size and best.all(order => 50 < (counts.get(order) else 0) < 150)
 }
 
-test "each of those is about as likely, whatever it has solved before" {
+test "each of the best orders is about as likely, whatever the full search has done before" {
   second = each(1..crowded_rules.size)
   restrictions = restricted([crowded_rules[each(0..second)], crowded_rules[second]])
   is_counted = each(false, true)

@@ -90,4 +90,6 @@ test "a true level is the one that all of the track's trials have" (seed: u64) {
 }
 
 // A quick run of the tests gives the one above just a few seeds.
-test "so it is in the first 100 designs" { check_true_levels(u64(each(0..100))) }
+test "in the first 100 designs, a true level is the one that all of the track's trials have" {
+  check_true_levels(u64(each(0..100)))
+}
