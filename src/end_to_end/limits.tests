@@ -49,3 +49,9 @@ test "a pass of just 1,000,000 runs, whatever its repeats and spoiled trials" wi
     "cue=invalid stimulus=1    250000     1       0%        0",
   ]
 }
+
+test "a huge number of passes is refused at its own line" with scenarios {
+  huge = "9".repeat(20)
+  expect scripted("block main \{; show 1; repeat {huge}; }", "c")
+    == refusal(3, "expected a whole number of 1 or more, but found `{huge}`")
+}

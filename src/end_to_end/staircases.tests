@@ -1,5 +1,5 @@
-// Interleaved staircases, and the track that each trial belongs to.
-import server/scenarios
+// Interleaved staircases, the track that each trial belongs to, and thresholds.
+import server/scenarios { CommandResult }
 import ./designs { interleaved }
 import ./rehearsal { lines_with, scripted, transcript }
 
@@ -50,4 +50,46 @@ test "a track is chosen by all of its `per` factors, wherever they're crossed" w
     "reversal 1 of dim[eye=left size=small] at 4, turning stronger",
     "reversal 1 of dim[eye=right size=small] at 6, turning fainter",
   ]
+}
+
+test "a negative threshold is rounded away from zero, even where the script runs out"
+    with scenarios {
+  design = """
+    factor unused: common*99999999999999999999 rare
+    staircase dim \{; start 0; range -1 1; steps 0.000002 0.000001; down 1; up 2; discard 1; }
+    block main \{; show dim; repeat 20; order fixed; }
+    """
+  expect scripted(design, "c w s w c w w c") == CommandResult {
+    exit_code: 1,
+    stdout: """
+      Rehearsal with scripted responses, seed 1
+
+      main
+        trial  pass  stimulus  level   response
+            1     1  dim       0       correct   fainter, to -0.000002
+            2     2  dim       -0.000002  wrong
+            3     3  dim       -0.000002  spoiled   back in the queue
+            4     3  dim       -0.000002  wrong     stronger, to -0.000001
+                     reversal 1 of dim at -0.000002, turning stronger
+            5     4  dim       -0.000001  correct   fainter, to -0.000002
+                     reversal 2 of dim at -0.000001, turning fainter
+            6     5  dim       -0.000002  wrong
+            7     6  dim       -0.000002  wrong     stronger, to -0.000001
+                     reversal 3 of dim at -0.000002, turning stronger
+            8     7  dim       -0.000001  correct   fainter, to -0.000002
+                     reversal 4 of dim at -0.000001, turning fainter
+
+      Balance of main, after 7 complete passes
+        condition     per pass  done  correct  spoiled
+        stimulus=dim         1     7      43%        1
+
+      Thresholds
+        staircase  aims at  reversals  averaged  threshold
+        dim          29.3%          4         2  -0.000002
+
+      The session didn't go as designed, in 8 trials:
+        the responses ran out before its end
+
+      """,
+  }
 }

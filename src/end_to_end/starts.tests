@@ -341,3 +341,55 @@ test "a track doesn't start if the script runs out before its first trial" with 
   outcome = scripted(coarse_then_fine, "c c w c")
   expect outcome.exit_code == 1 and lines_with(outcome, "starts at").is_empty()
 }
+
+test "a start beyond the range gets no warning, but a move from there does" with scenarios {
+  design = """
+    staircase coarse \{; start 0.7; from fine; range 0 1; steps 0.3; down 1; }
+    staircase fine \{; start 0.5; from coarse plus 0.9; range 0 1; steps 0.1; down 1; }
+    block quick \{; show coarse; repeat 4; order fixed; }
+    block main \{; show fine; repeat 3; order fixed; }
+    """
+  expect scripted(design, "c c w c  w c w") == CommandResult {
+    stdout: """
+      Rehearsal with scripted responses, seed 1
+
+      quick
+        trial  pass  stimulus  level   response
+            1     1  coarse    0.7     correct   fainter, to 0.4
+                     coarse starts at 0.7, since fine has no threshold yet
+            2     2  coarse    0.4     correct   fainter, to 0.1
+            3     3  coarse    0.1     wrong     stronger, to 0.4
+                     reversal 1 of coarse at 0.1, turning stronger
+            4     4  coarse    0.4     correct   fainter, to 0.1
+                     reversal 2 of coarse at 0.4, turning fainter
+      quick is complete after 4 passes
+
+      main
+        trial  pass  stimulus  level   response
+            5     1  fine      1       wrong     stays at 1, the end of its range
+                     fine starts at 1, from the threshold of coarse, 0.25
+            6     2  fine      1       correct   fainter, to 0.9
+                     reversal 1 of fine at 1, turning fainter
+            7     3  fine      0.9     wrong     stronger, to 1
+                     reversal 2 of fine at 0.9, turning stronger
+      main is complete after 3 passes
+
+      Balance of quick, after 4 complete passes
+        condition        per pass  done  correct  spoiled
+        stimulus=coarse         1     4      75%        0
+
+      Balance of main, after 3 complete passes
+        condition      per pass  done  correct  spoiled
+        stimulus=fine         1     3      33%        0
+
+      Thresholds
+        staircase  aims at  reversals  averaged  threshold
+        coarse       50.0%          2         2  0.25
+        fine         50.0%          2         2  0.95
+        Take care: fine ran into the end of its range 1 time.
+
+      The session went as designed, in 7 trials.
+
+      """,
+  }
+}
