@@ -1,13 +1,9 @@
 #!/bin/sh
 # The largest pass and staircase that are allowed run, and one more is refused at once.
 set -eu
+. "$(dirname "$0")/rehearse.inc"
 
-# Takes the exit code that's expected, and the seconds that it may take.
-rehearse() {
-  code=0
-  echo 'c*3000000' | timeout "$2" "$PROGRAM" design --responses - > out 2> err || code=$?
-  [ "$code" = "$1" ] || { echo "expected $1, but got $code, where 124 is a timeout"; cat err; exit 1; }
-}
+echo 'c*3000000' > script
 
 # Takes the weight of the valid cues.
 write_block() {
@@ -42,20 +38,20 @@ END
 
 # Two passes of this only just meet the restriction, and the first has to end with that in mind.
 write_block 749998
-rehearse 0 60
+rehearse 0 60 design --responses script
 
 write_block 750001
-rehearse 1 60
+rehearse 1 60 design --responses script
 grep -q '^Balance of main, after 2 complete passes' out
 
 write_block 750002
-rehearse 2 5
+rehearse 2 5 design --responses script
 grep -q 'design:2: .* 1,000,000 entries' err
 
 write_staircase 1000
-rehearse 0 120
+rehearse 0 120 design --responses script
 [ "$(grep -c '^  contrast\[' out)" = 1000000 ]
 
 write_staircase 1001
-rehearse 2 5
+rehearse 2 5 design --responses script
 grep -q 'design:3: .* 1,000,000 tracks' err

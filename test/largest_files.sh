@@ -1,22 +1,14 @@
 #!/bin/sh
 # A script or a design of 20,000,000 bytes is read, and one of more is refused without reading on.
 set -eu
-quick=$(dirname "$0")/../examples/quick.trials
-
-# Takes the exit code that's expected, and the arguments.
-rehearse() {
-  expected=$1
-  shift
-  code=0
-  timeout 60 "$PROGRAM" "$@" > out 2> err || code=$?
-  [ "$code" = "$expected" ] || { echo "expected $expected, but got $code: $*"; cat err; exit 1; }
-}
+. "$(dirname "$0")/rehearse.inc"
+quick=$examples/quick.trials
 
 # Takes the message, and the arguments.
 refuse() {
   message=$1
   shift
-  rehearse 2 "$@"
+  rehearse 2 60 "$@"
   [ ! -s out ] && echo "trials: $message" | diff - err
 }
 
@@ -24,14 +16,14 @@ too_large='has more than the limit of 20,000,000 bytes'
 advice='write a long run of responses as in `correct*1000`'
 
 yes c | head -c 20000000 > script
-rehearse 1 "$quick" --responses script
+rehearse 1 60 "$quick" --responses script
 grep -q '^Scripted responses left unused: 9999980' out
 printf ' ' >> script
 refuse "script $too_large: $advice" "$quick" --responses script
 cat script | refuse "- $too_large: $advice" "$quick" --responses -
 
 { cat "$quick"; yes '# a note'; } | head -c 20000000 > design
-echo 'c c s w w c c' | rehearse 0 design --responses -
+echo 'c c s w w c c' | rehearse 0 60 design --responses -
 printf ' ' >> design
 echo c | refuse "design $too_large" design --responses -
 

@@ -1,11 +1,9 @@
 #!/bin/sh
 # Summarizes a thousand sessions of the example, and the most that are allowed of a short design.
 set -eu
+. "$(dirname "$0")/rehearse.inc"
 
-code=0
-"$PROGRAM" "$(dirname "$0")/../examples/contrast.trials" --observer typical --sessions 1000 > out ||
-  code=$?
-[ "$code" = 1 ] || { echo "expected 1, but got $code"; exit 1; }
+rehearse 1 120 "$examples/contrast.trials" --observer typical --sessions 1000
 diff - out <<'END'
 Rehearsal of 1,000 sessions with the observer typical, seeds 1 to 1000
 
@@ -49,10 +47,7 @@ observer sharp {
   guess 0%
 }
 END
-code=0
-timeout 120 "$PROGRAM" design --observer sharp --seed 18446744073708551616 --sessions 1000000 > out ||
-  code=$?
-[ "$code" = 1 ] || { echo "expected 1, but got $code, where 124 is a timeout"; exit 1; }
+rehearse 1 120 design --observer sharp --seed 18446744073708551616 --sessions 1000000
 diff - out <<'END'
 Rehearsal of 1,000,000 sessions with the observer sharp, seeds 18446744073708551616 to 18446744073709551615
 

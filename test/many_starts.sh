@@ -1,9 +1,10 @@
 #!/bin/sh
 # Thousands of tracks each start from their own origin, and the largest staircase may have `from`.
 set -eu
+. "$(dirname "$0")/rehearse.inc"
 
 # Takes the numbers of rows and columns, and what the second block shows.
-rehearse() {
+start_tracks() {
   cat > design <<END
 factor row: $(seq -s ' ' "$1")
 factor column: $(seq -s ' ' "$2")
@@ -31,14 +32,13 @@ block main {
   $3
 }
 END
-  echo "c*$2 w*$2 c*$2 c*1000000" | timeout 120 "$PROGRAM" design --responses - > out ||
-    { echo "$1 by $2 ended with $?, where 124 is a timeout"; exit 1; }
+  echo "c*$2 w*$2 c*$2 c*1000000" | rehearse 0 120 design --responses -
 }
 
-rehearse 5 1000 'cross row column
+start_tracks 5 1000 'cross row column
   show fine'
 start='fine\[row=[0-9]* column=\([0-9]*\)\] starts at 0.75, from the threshold of coarse\[column=\1\], 0.5$'
 [ "$(grep -c "$start" out)" = 5000 ]
 
-rehearse 1000 1000 'show 1'
+start_tracks 1000 1000 'show 1'
 [ "$(grep -c '^  fine\[' out)" = 1000000 ]

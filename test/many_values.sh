@@ -1,9 +1,10 @@
 #!/bin/sh
 # A factor with thousands of values, such as a set of photographs, is rehearsed in seconds.
 set -eu
+. "$(dirname "$0")/rehearse.inc"
 
 # Takes the factor's values and a restriction.
-rehearse() {
+show_images() {
   cat > design <<END
 factor image: $1
 block main {
@@ -19,13 +20,12 @@ observer sleepy {
   spoil 5%
 }
 END
-  timeout 30 "$PROGRAM" design --observer sleepy > out ||
-    { echo "\`$2\` ended with $?, where 124 is a timeout"; exit 1; }
+  rehearse 0 30 design --observer sleepy
 }
 
 images=$(seq -s ' ' 5000)
-rehearse "$images" 'at most 1 in a row of image'
-rehearse "$images" 'at most 2 in a row of image stimulus'
-rehearse "$images" 'never image=1 then image=2'
-rehearse "blank*2000 $images" 'at most 9 in a row of image'
-rehearse "blank*2000 $images" 'at most 9 in a row of image=blank'
+show_images "$images" 'at most 1 in a row of image'
+show_images "$images" 'at most 2 in a row of image stimulus'
+show_images "$images" 'never image=1 then image=2'
+show_images "blank*2000 $images" 'at most 9 in a row of image'
+show_images "blank*2000 $images" 'at most 9 in a row of image=blank'

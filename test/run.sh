@@ -1,12 +1,12 @@
 #!/bin/sh
-# Runs the built program, $PROGRAM, on the examples, a very long session and a very deep one.
+# Runs the built program on the examples, a very long session and a very deep one.
 set -eu
-examples=$(dirname "$0")/../examples
+. "$(dirname "$0")/rehearse.inc"
 
-"$PROGRAM" "$examples/contrast.trials" --observer typical > out
+rehearse 0 120 "$examples/contrast.trials" --observer typical
 grep -q '^The session went as designed' out
 
-echo 'c c s w w c c' | "$PROGRAM" "$examples/quick.trials" --responses - > out
+echo 'c c s w w c c' | rehearse 0 120 "$examples/quick.trials" --responses -
 grep -q '^The session went as designed, in 7 trials' out
 
 cat > long.trials <<'END'
@@ -38,11 +38,11 @@ observer sleepy {
   spoil 5%
 }
 END
-"$PROGRAM" long.trials --observer sleepy > out
+rehearse 0 120 long.trials --observer sleepy
 answered=$(grep -cE '^ *[0-9]+ .* (correct|wrong)' out)
 [ "$answered" = 492000 ] || { echo "expected 492000 answered trials, but got $answered"; exit 1; }
 
 # The deepest nesting that's allowed has to fit the stack.
 { seq 1000 | sed 's/.*/block b& {/'; echo 'show 1'; seq 1000 | sed 's/.*/}/'; } > deep.trials
-echo c | "$PROGRAM" deep.trials --responses - > out
+echo c | rehearse 0 120 deep.trials --responses -
 grep -q '^The session went as designed, in 1 trial' out
