@@ -4,7 +4,7 @@
 import random
 import server/scenarios
 import ./end_to_end/rehearsal { scripted }
-import ./sketch { Block, Factor, Restriction, Sketch, Staircase, Words }
+import ./sketch { Block, Factor, Restriction, Shape, Sketch, Staircase, Words }
 
 type Answer = correct | wrong | spoiled
 
@@ -493,69 +493,6 @@ test "a small block with several restrictions agrees with the plain model" with 
 test "staircases that start from each other agree with the plain model" with scenarios {
   seed = u64(each(0..200))
   check_session(sketch.draw_linked(seed), draw_script(seed), seed)
-}
-
-type Few = Int where 1 <= it <= 3
-
-data Shape { weight: Few, copies: Few, passes: Few, down: Few, up: Few, limit: Few, is_fixed: Bool }
-
-// One block whose two restrictions often conflict, and whose tracks have many reversals.
-fn Shape.sketch(self) -> Sketch {
-  run = "at most {@limit} in a row of size"
-  ban = "never stimulus=70 then size=large"
-  text = """
-    factor size: small*{@weight} large
-    staircase dim \{
-      per size
-      start 60
-      range 0 100
-      steps 30 20 10
-      down {@down}
-      up {@up}
-      discard 1
-    }
-    block main \{
-      cross size
-      show dim*2 70
-      copies {@copies}
-      repeat {@passes}
-      order {if @is_fixed { "fixed" } else { "shuffled" }}
-      {run}
-      {ban}
-    }
-    """
-  size = Factor { name: "size", choices: [("size=small", @weight), ("size=large", 1)] }
-  dim = Staircase {
-    name: "dim",
-    per: [size],
-    start: 60,
-    lowest: 0,
-    highest: 100,
-    steps: [30, 20, 10],
-    down: @down,
-    up: @up,
-    discard: 1,
-  }
-
-  block = Block {
-    name: "main",
-    factors: [
-      size,
-      Factor { name: "stimulus", choices: [("stimulus=dim", 2), ("stimulus=70", 1)] },
-    ],
-    copies: @copies,
-    passes: @passes,
-    goal: none,
-    is_fixed: @is_fixed,
-    restrictions: [
-      Restriction { line: 17, text: run, rule: :run(@limit, ["size"]) },
-      Restriction { line: 18, text: ban, rule: :ban(["stimulus=70"], ["size=large"]) },
-    ],
-    children: [],
-    shuffles_children: false,
-  }
-
-  Sketch { text, staircases: [dim], blocks: [block] }
 }
 
 test "one tightly restricted block agrees with the plain model" (

@@ -30,17 +30,18 @@ pub type Goal = reversals(Int) | correct(Int)
 pub data Block {
   name: Text,
   factors: List<Factor>,
-  copies: Int,
-  passes: Int,
-  goal: Goal?,
-  is_fixed: Bool,
-  restrictions: List<Restriction>,
-  children: List<Block>,  // There are none if it shows trials.
-  shuffles_children: Bool,
+  copies: Int = 1,
+  passes: Int = 1,
+  goal: Goal? = none,
+  is_fixed: Bool = false,
+  restrictions: List<Restriction> = [],
+  children: List<Block> = [],  // There are none if it shows trials.
+  shuffles_children: Bool = false,
 }
 
 pub data Sketch { text: Text, staircases: List<Staircase>, blocks: List<Block> }
 
+// Writes a design a line at a time, and keeps the plain values in step with the text.
 type Pen {
   rng: random.Rng,
   lines: List<Text> = [],
@@ -57,7 +58,7 @@ pub fn draw(seed: u64) -> Sketch {
 
   var blocks = List<Block>()
   for _ in 0..pen.rng.between(1, 2) { blocks.push(pen.block([], pen.rng.below(3))) }
-  Sketch { text: pen.lines.join("\n"), staircases: pen.staircases, blocks }
+  pen.finish(blocks)
 }
 
 // Staircases that mostly start from each other. The first block shows just one of them, for long
@@ -69,23 +70,12 @@ pub fn draw_linked(seed: u64) -> Sketch {
   pen.linked_staircases(["dim", "fade", "blur"], 0.8)
 
   first = pen.staircases.filter_map(it => it.from?.staircase).first() else "dim"
-  passes = pen.rng.between(5, 15)
-  pen.lines += ["block first \{", "cross eye side", "show {first}", "repeat {passes}", "}"]
-  var blocks: List<Block> = [
-    Block {
-      name: "first",
-      factors: pen.factors + [Factor { name: "stimulus", choices: [("stimulus={first}", 1)] }],
-      copies: 1,
-      passes,
-      goal: none,
-      is_fixed: false,
-      restrictions: [],
-      children: [],
-      shuffles_children: false,
-    },
-  ]
+  var opening = pen.open_block("first", pen.factors)
+  pen.show(edit opening, [(first, 1)])
+  pen.repeat(edit opening, pen.rng.between(5, 15))
+  var blocks: List<Block> = [pen.close_block(opening)]
   for _ in 0..3 { blocks.push(pen.block([], pen.rng.below(2))) }
-  Sketch { text: pen.lines.join("\n"), staircases: pen.staircases, blocks }
+  pen.finish(blocks)
 }
 
 // A shuffled block with one restriction, on a factor whose first value is most of a pass. That's
@@ -119,6 +109,48 @@ pub fn draw_tangled(seed: u64) -> Sketch {
   pen.restricted_design([side, cue], copies, passes, rules)
 }
 
+type Few = Int where 1 <= it <= 3
+
+pub data Shape {
+  weight: Few,
+  copies: Few,
+  passes: Few,
+  down: Few,
+  up: Few,
+  limit: Few,
+  is_fixed: Bool,
+}
+
+// One block whose two restrictions often conflict, and whose tracks have many reversals.
+pub fn Shape.sketch(self) -> Sketch {
+  var pen = Pen { rng: random.new(0) }  // Nothing is drawn, since the shape has every choice.
+  size = pen.weighted("factor size:", "size", [("small", @weight), ("large", 1)])
+  pen.write_staircase(Staircase {
+    name: "dim",
+    per: [size],
+    start: 60,
+    lowest: 0,
+    highest: 100,
+    steps: [30, 20, 10],
+    down: @down,
+    up: @up,
+    discard: 1,
+  })
+
+  var block = pen.open_block("main", [size])
+  pen.show(edit block, [("dim", 2), ("70", 1)])
+  pen.copies(edit block, @copies)
+  pen.repeat(edit block, @passes)
+  pen.order(edit block, @is_fixed)
+  pen.restrict(edit block, :run(@limit, ["size"]))
+  pen.restrict(edit block, :ban(["stimulus=70"], ["size=large"]))
+  pen.finish([pen.close_block(block)])
+}
+
+fn Pen.finish(self, blocks: [Block]) -> Sketch {
+  Sketch { text: @lines.join("\n"), staircases: @staircases, blocks }
+}
+
 fn Pen.cue(edit self, weight: Int, rare: [Str]) -> Factor {
   @lines.push("factor cue: valid*{weight} {rare.join(" ")}")
   Factor { name: "cue", choices: [("cue=valid", weight)] + rare.map(it => ("cue={it}", 1)) }
@@ -132,30 +164,17 @@ fn Pen.restricted_design(
   passes: Int,
   rules: [Rule],
 ) -> Sketch {
-  @lines += ["block cues \{", "cross {names(crossed)}", "copies {copies}", "repeat {passes}"]
-  restrictions = rules.map(rule => @restriction(rule))
-  var factors = copy crossed, children = List<Block>()
+  var block = @open_block("cues", crossed)
+  @copies(edit block, copies)
+  @repeat(edit block, passes)
+  for rule in rules { @restrict(edit block, rule) }
   if @rng.chance(0.25) {
-    children.push(@block(crossed, 0))
+    block.children.push(@block(crossed, 0))
   } else {
-    @lines.push("show dim")
-    factors.push(Factor { name: "stimulus", choices: [("stimulus=dim", 1)] })
+    @show(edit block, [("dim", 1)])
   }
 
-  @lines.push("}")
-  block = Block {
-    name: "cues",
-    factors,
-    copies,
-    passes,
-    goal: none,
-    is_fixed: false,
-    restrictions,
-    children,
-    shuffles_children: false,
-  }
-
-  Sketch { text: @lines.join("\n"), staircases: @staircases, blocks: [block] }
+  @finish([@close_block(block)])
 }
 
 // Some of the items, in any order.
@@ -170,11 +189,14 @@ fn Pen.count(edit self) -> Int {
   if @rng.chance(0.7) { 1 } else { @rng.between(2, 3) }
 }
 
+fn Pen.with_weights(edit self, values: [Str]) -> List<(Text, Int)> {
+  values.map(value => (copy value, @count()))
+}
+
 // Writes a line that lists the values with their weights.
-fn Pen.weighted(edit self, lead: Str, name: Str, values: [Str]) -> Factor {
+fn Pen.weighted(edit self, lead: Str, name: Str, values: [(Text, Int)]) -> Factor {
   var line: Text = lead, choices = List<(Text, Int)>()
-  for value in values {
-    weight = @count()
+  for (value, weight) in values {
     line.add(if weight == 1 { " {value}" } else { " {value}*{weight}" })
     choices.push(("{name}={value}", weight))
   }
@@ -184,7 +206,7 @@ fn Pen.weighted(edit self, lead: Str, name: Str, values: [Str]) -> Factor {
 }
 
 fn Pen.factor(edit self, name: Str, values: [Str]) {
-  factor = @weighted("factor {name}:", name, values)
+  factor = @weighted("factor {name}:", name, @with_weights(values))
   @factors.push(factor)
 }
 
@@ -208,7 +230,7 @@ fn Pen.linked_staircases(edit self, titles: [Str], chance_of_from: F64) {
 fn Pen.staircase(edit self, name: Str, per: [Factor], from: From?) {
   lowest = @rng.between(-20, 0)
   highest = lowest + @rng.between(1, 30)
-  drawn = Staircase {
+  @write_staircase(Staircase {
     name,
     per,
     start: @rng.between(lowest, highest),
@@ -219,14 +241,20 @@ fn Pen.staircase(edit self, name: Str, per: [Factor], from: From?) {
     up: @count(),
     discard: @rng.below(3),
     from,
-  }
+  })
+}
 
-  @lines += ["staircase {name} \{", "start {drawn.start}", "range {lowest} {highest}"]
+fn Pen.write_staircase(edit self, drawn: Staircase) {
+  @lines += [
+    "staircase {drawn.name} \{",
+    "start {drawn.start}",
+    "range {drawn.lowest} {drawn.highest}",
+  ]
   @lines += ["steps {drawn.steps.map(step => "{step}").join(" ")}", "down {drawn.down}"]
   if drawn.up != 1 { @lines.push("up {drawn.up}") }
   if drawn.discard != 0 { @lines.push("discard {drawn.discard}") }
   if not drawn.per.is_empty() { @lines.push("per {names(drawn.per)}") }
-  if from is some(it) {
+  if drawn.from is some(it) {
     @lines.push("from {it.staircase}{if it.plus == 0 { "" } else { " plus {it.plus}" }}")
   }
 
@@ -237,44 +265,78 @@ fn Pen.staircase(edit self, name: Str, per: [Factor], from: From?) {
 // Draws a block with at most `depth` levels of blocks inside it.
 fn Pen.block(edit self, outer: [Factor], depth: Int) -> Block {
   name = "b{(@lines.size + 1).zero_pad(3)}"  // No name begins with another.
-  @lines.push("block {name} \{")
-  var factors = @some_of(@factors.filter(it => not outer.has(it)), 0, 2)
-  if not factors.is_empty() { @lines.push("cross {names(factors)}") }
-  crossed = outer + factors
+  var block = @open_block(name, @some_of(@factors.filter(it => not outer.has(it)), 0, 2))
+  crossed = outer + block.factors
 
-  var children = List<Block>(), shuffles_children = false, goal: Goal? = none
+  var goal: Goal? = none
   if depth == 0 {
     usable = @staircases.filter(it => it.per.all(factor => crossed.has(factor)))
     shown = @some_of(usable.map(it => it.name[..]), 0, 3) + @some_of(["-6", "0.5"], 0, 1)
-    factors.push(@weighted("show", "stimulus", if shown.is_empty() { ["7"] } else { shown }))
+    @show(edit block, @with_weights(if shown.is_empty() { ["7"] } else { shown }))
     if @rng.chance(0.25) { goal = :correct(@rng.between(0, 4) * 25) }
     if @rng.chance(0.3) and usable.any(it => shown.has(it.name)) { goal = :reversals(@count()) }
   } else {
-    for _ in 0..@count() { children.push(@block(crossed, @rng.below(depth))) }
-    shuffles_children = @rng.chance(0.5)
-    if shuffles_children { @lines.push("blocks shuffled") }
+    for _ in 0..@count() { block.children.push(@block(crossed, @rng.below(depth))) }
+    block.shuffles_children = @rng.chance(0.5)
+    if block.shuffles_children { @lines.push("blocks shuffled") }
   }
 
   copies = @count()
-  if copies != 1 { @lines.push("copies {copies}") }
-  passes = if depth == 0 { @rng.between(1, 4) } else { @count() }
+  if copies != 1 { @copies(edit block, copies) }
+  @repeat(edit block, if depth == 0 { @rng.between(1, 4) } else { @count() }, goal)
+  if @rng.chance(0.3) { @order(edit block, is_fixed: true) }
+  while not block.factors.is_empty() and block.restrictions.size < 3 and @rng.chance(0.4) {
+    @restrict(edit block, @rule(block.factors))
+  }
+
+  @close_block(block)
+}
+
+// Each method from here to `close_block` writes a line of a block, and notes it in that block.
+fn Pen.open_block(edit self, name: Str, crossed: [Factor]) -> Block {
+  @lines.push("block {name} \{")
+  if not crossed.is_empty() { @lines.push("cross {names(crossed)}") }
+  Block { name, factors: crossed }
+}
+
+fn Pen.show(edit self, edit block: Block, stimuli: [(Text, Int)]) {
+  block.factors.push(@weighted("show", "stimulus", stimuli))
+}
+
+fn Pen.copies(edit self, edit block: Block, copies: Int) {
+  @lines.push("copies {copies}")
+  block.copies = copies
+}
+
+fn Pen.repeat(edit self, edit block: Block, passes: Int, goal: Goal? = none) {
   @lines.push(match goal {
     none => "repeat {passes}"
     some(:correct(share)) => "repeat up to {passes} until {share}% correct"
     some(:reversals(count)) => "repeat up to {passes} until {count} reversals"
   })
 
-  is_fixed = @rng.chance(0.3)
-  if is_fixed { @lines.push("order fixed") }
+  block.passes = passes
+  block.goal = goal
+}
 
-  var restrictions = List<Restriction>()
-  while not factors.is_empty() and restrictions.size < 3 and @rng.chance(0.4) {
-    rule = @rule(factors)
-    restrictions.push(@restriction(rule))
+fn Pen.order(edit self, edit block: Block, is_fixed: Bool) {
+  @lines.push(if is_fixed { "order fixed" } else { "order shuffled" })
+  block.is_fixed = is_fixed
+}
+
+fn Pen.restrict(edit self, edit block: Block, rule: Rule) {
+  text = match rule {
+    :run(limit, of) => "at most {limit} in a row of {of.join(" ")}"
+    :ban(first, second) => "never {first.join(" ")} then {second.join(" ")}"
   }
 
+  @lines.push(text)
+  block.restrictions.push(Restriction { line: @lines.size, text, rule })
+}
+
+fn Pen.close_block(edit self, take block: Block) -> Block {
   @lines.push("}")
-  Block { name, factors, copies, passes, goal, is_fixed, restrictions, children, shuffles_children }
+  block
 }
 
 fn Pen.rule(edit self, factors: [Factor]) -> Rule {
@@ -283,16 +345,6 @@ fn Pen.rule(edit self, factors: [Factor]) -> Rule {
   } else {
     :ban(@selection(factors, 1.0), @selection(factors, 1.0))
   }
-}
-
-fn Pen.restriction(edit self, rule: Rule) -> Restriction {
-  text = match rule {
-    :run(limit, of) => "at most {limit} in a row of {of.join(" ")}"
-    :ban(first, second) => "never {first.join(" ")} then {second.join(" ")}"
-  }
-
-  @lines.push(text)
-  Restriction { line: @lines.size, text, rule }
 }
 
 // Words such as "side size=small".
