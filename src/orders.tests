@@ -15,21 +15,9 @@ pub fn breaches_in(restrictions: [Restriction], seen: [Size], order: [Size]) -> 
   breaches
 }
 
-// Tries every order that begins with `placed` and goes on with `left`.
-pub fn fewest_breaches(
-  restrictions: [Restriction],
-  seen: [Size],
-  placed: [Size],
-  left: [Size],
-) -> Int {
-  Set.of(left)
-      .map(condition => {
-        var rest = copy left
-        _ = rest.remove(left.find(condition) else panic("it came from there"))
-        fewest_breaches(restrictions, seen, placed + [condition], rest)
-      })
-      .min()
-    else breaches_in(restrictions, seen, placed)
+pub fn fewest_breaches(restrictions: [Restriction], seen: [Size], waiting: [Size]) -> Int {
+  orders_of(waiting).map(order => breaches_in(restrictions, seen, order)).min()
+    else panic("there's always an order")
 }
 
 // Every different order of these conditions.
@@ -68,7 +56,7 @@ pub fn best_orders(
   waiting: [Size],
   later: Later,
 ) -> List<List<Size>> {
-  fewest = fewest_breaches(restrictions, seen, [], waiting)
+  fewest = fewest_breaches(restrictions, seen, waiting)
   orders = orders_of(waiting).filter(order => breaches_in(restrictions, seen, order) == fewest)
   if fewest > 0 { return orders }
 

@@ -27,7 +27,7 @@ test "a small plan is as good as the best of all orders" (
   waiting = left.first_items(6).map(it => Size(it))
   var rng = random.new(seed)
   planned = plan(restrictions, seen, waiting, edit rng)
-  fewest = fewest_breaches(restrictions, seen, [], waiting)
+  fewest = fewest_breaches(restrictions, seen, waiting)
 
   expect breaches_in(restrictions, seen, planned.order) == fewest
   if planned.is_impossible { expect fewest > 0 }
@@ -213,8 +213,7 @@ test "two restrictions each get their best ending if they can, and never by a br
   for _ in 0..40 {
     Midway { seen, waiting, later } = draw_midway(edit rng)
     order = plan(restrictions, seen, waiting, edit rng, later).order
-    expect breaches_in(restrictions, seen, order)
-      == fewest_breaches(restrictions, seen, [], waiting)
+    expect breaches_in(restrictions, seen, order) == fewest_breaches(restrictions, seen, waiting)
 
     best = restrictions.map(it => Set.of(best_orders([it], seen, waiting, later)))
     best_for_both = best[0].intersection(best[1])
