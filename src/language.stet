@@ -4,7 +4,7 @@ import ./design { Block, Content, Design, Order, Stimulus, Track, stimulus_facto
 import ./goal { Goal }
 import ./level { Level, Percent }
 import ./observer { Exception, Observer, Varying }
-import ./outline { Body, Statement }
+import ./outline { Body, IfHuge, Statement }
 import ./restriction { Restriction, Rule }
 import ./staircase { Origin, Procedure, Step }
 
@@ -59,7 +59,7 @@ fn Declared.add_factor(edit self, statement: Statement) {
 
   var options = List<Option>()
   for weighted in statement.arguments[2..] {
-    (value, weight) = outline.split_weight(statement.line, weighted)
+    (value, weight) = outline.split_count(statement.line, weighted, if_huge: :clamp)
     options.push(Option { value: statement.name(value), weight })
   }
 
@@ -85,7 +85,7 @@ fn refuse_repeats(statement: Statement, words: [Text]) {
 }
 
 // Reads a line such as `up 2`, which may be left out to mean 1.
-fn count_or_one(line: Statement?) -> Count {
+fn count_or_one(line: Statement?, if_huge: IfHuge = :refuse) -> Count {
   statement = line else return 1
-  statement.count(statement.argument("{statement.keyword} 2"))
+  statement.count(statement.argument("{statement.keyword} 2"), if_huge)
 }

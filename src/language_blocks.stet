@@ -34,7 +34,7 @@ fn Declared.block(edit self, statement: Statement, outer: [Factor]) -> Block {
     Content.blocks(children, read_order(body.optional("blocks"), :fixed))
   }
 
-  copies = read_copies(body.optional("copies"))
+  copies = count_or_one(body.optional("copies"), if_huge: :clamp)
   crossed = conditions.cross(factors, copies) catch conditions.TooMany(_) {
     limit = conditions.max_total.with_commas()
     fail statement.mistake("one pass of this block has more than the limit of {limit} entries")
@@ -74,7 +74,7 @@ fn Declared.read_show(
 
   var options = List<Option>(), stimuli = Map<Text, Stimulus>()
   for weighted in statement.arguments {
-    (word, weight) = outline.split_weight(statement.line, weighted)
+    (word, weight) = outline.split_count(statement.line, weighted, if_huge: :clamp)
     stimulus = @stimulus(statement, word, crossed)
     value = if stimulus is :constant(constant) { level.text(constant) } else { word }
     options.push(Option { value, weight })
@@ -97,11 +97,6 @@ fn Declared.stimulus(self, statement: Statement, word: Str, crossed: [Factor]) -
   }
 
   :staircase(staircase.tracks)
-}
-
-fn read_copies(line: Statement?) -> Count {
-  statement = line else return 1
-  statement.multiple(statement.argument("copies 2"))
 }
 
 fn read_order(line: Statement?, usual: Order) -> Order {

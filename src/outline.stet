@@ -79,24 +79,25 @@ pub fn split_words(line: Int, source: Str) -> List<Text> {
 
 fn is_line_break(c: Char) -> Bool { c is '\n'..='\r' | '\u{85}' | '\u{2028}' | '\u{2029}' }
 
+// What to do with a number that's too large for a Count. Most are refused at once, at their own
+// line. A weight or a number of copies is clamped to the largest Count, so that a block that uses
+// it is refused for its size, like any other that's over the limit.
+pub type IfHuge = refuse | clamp
+
+fn to_count(word: Str, if_huge: IfHuge) -> Count? {
+  match if_huge {
+    :refuse => Count.of(try word.parse_digits(10))
+    :clamp => Count.of(try word.parse_size_clamped())
+  }
+}
+
 // Splits a word such as "valid*3" into "valid" and 3. With no star, the count is 1.
-pub fn split_times(line: Int, word: Str) -> (Text, Count) { split_count(line, word, to_count) }
-
-// The same for a value and its weight.
-pub fn split_weight(line: Int, word: Str) -> (Text, Count) { split_count(line, word, to_multiple) }
-
-fn split_count(line: Int, word: Str, read_count: fn(Str) -> Count?) -> (Text, Count) {
+pub fn split_count(line: Int, word: Str, if_huge: IfHuge = :refuse) -> (Text, Count) {
   (item, some(times)) = word.cut('*') else return (word, 1)
-  count = read_count(times)
+  count = to_count(times, if_huge)
     else fail Mistake { line, message: "in `{word}`, * needs a whole number of 1 or more" }
   (item, count)
 }
-
-fn to_count(word: Str) -> Count? { Count.of(try word.parse_digits(10)) }
-
-// A weight or a number of copies. One that's too large for a Count becomes the largest, so that a
-// block that uses it is refused for its size, like any other that's over the limit.
-fn to_multiple(word: Str) -> Count? { Count.of(try word.parse_size_clamped()) }
 
 fn to_percent(word: Str) -> Percent? { Percent.of(try level.read(try word.strip_suffix("%"))) }
 
@@ -105,14 +106,9 @@ pub fn Statement.mistake(self, message: Str) -> Mistake { Mistake { line: @line,
 // The mistake of a statement that isn't in the given form.
 pub fn Statement.expected(self, form: Str) -> Mistake { @mistake("write this as in `{form}`") }
 
-pub fn Statement.count(self, word: Str) -> Count { to_count(word) else fail @not_a_count(word) }
-
-pub fn Statement.multiple(self, word: Str) -> Count {
-  to_multiple(word) else fail @not_a_count(word)
-}
-
-fn Statement.not_a_count(self, word: Str) -> Mistake {
-  @mistake("expected a whole number of 1 or more, but found `{word}`")
+pub fn Statement.count(self, word: Str, if_huge: IfHuge = :refuse) -> Count {
+  to_count(word, if_huge)
+    else fail @mistake("expected a whole number of 1 or more, but found `{word}`")
 }
 
 pub fn Statement.level(self, word: Str) -> Level {

@@ -24,11 +24,16 @@ test "nesting is bounded" {
 }
 
 test "a star gives a count" {
-  expect split_times(1, "valid*3") == ("valid", 3) and split_times(1, "valid") == ("valid", 1)
-  expect split_times(
+  expect split_count(1, "valid*3") == ("valid", 3) and split_count(1, "valid") == ("valid", 1)
+  expect split_count(
     1,
     each("a*", "a*0", "a*-1", "a*2*2", "a*99999999999999999999"),
   ) fails Mistake { .. }
+}
+
+test "a count that's clamped is the largest if it's huge, and is still refused if it's 0" {
+  expect split_count(1, "a*99999999999999999999", if_huge: :clamp) == ("a", 1 << 56)
+  expect split_count(1, each("a*", "a*0", "a*-1"), if_huge: :clamp) fails Mistake { .. }
 }
 
 test "no kind of line break lets a comment hide the statement after it" {

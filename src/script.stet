@@ -13,7 +13,7 @@ pub fn parse(text: Str) -> Script {
   for index, source in text.trim_prefix("\u{FEFF}").lines() {
     line = index + 1
     for repeated in outline.split_words(line, source) {
-      (word, count) = outline.split_times(line, repeated)
+      (word, count) = outline.split_count(line, repeated)
       response = response_named(word) else fail Mistake {
         line,
         message: "expected correct, wrong or spoiled (or c, w or s), but found `{word}`",
