@@ -1,8 +1,7 @@
 // The thresholds that many sessions gave one track. It keeps exact running totals, and not the
 // thresholds, so its size doesn't grow with their number.
 import big { Integer }
-import ./level { Level, Millionths }
-import ./staircase { is_rounded_mean }
+import ./level { Level, Millionths, is_rounded_mean }
 
 pub data Estimate { threshold: Level, seed: u64 }
 
@@ -62,7 +61,7 @@ pub fn Estimates.mean(self) -> Level? {
   claim if result is some(mean) { is_rounded_mean(mean, @all.map(it => it.threshold)) }
 
   if @count == 0 { return none }
-  Level.units(Int(@total.div_round(@count, :half_up) else panic("the count isn't 0")))
+  level.mean(@total, @count)
 }
 
 // The standard deviation, which divides by one less than the count.

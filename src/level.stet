@@ -14,6 +14,26 @@ pub fn read(text: Str) -> Level? { Level.of(try Millionths.read(text)) }
 
 pub fn text(level: Millionths) -> Text { level.text().without_trailing_zeros() }
 
+// The mean of `count` levels that add up to `total` millionths, with halves away from zero.
+pub fn mean(total: i128, count: Size) -> Level {
+  require count >= 1
+
+  half = if total < 0 { -count / 2 } else { count / 2 }
+  Level.units(Int((total + half) / count))
+}
+
+// Whether no level is nearer to the exact mean. Of two that are as near, it's the one further
+// from 0.
+pub spec fn is_rounded_mean(mean: Level, levels: [Level]) -> Bool {
+  total = levels.sum(level => level.units)
+  twice_the_error = 2 * (mean.units * levels.size - total)
+  if total < 0 {
+    -levels.size <= twice_the_error < levels.size
+  } else {
+    -levels.size < twice_the_error <= levels.size
+  }
+}
+
 // Writes `one - other`, which may be too large for a Millionths.
 pub fn difference_text(one: Millionths, other: Millionths) -> Text {
   sign = if one < other { "-" } else { "" }

@@ -1,5 +1,5 @@
 // One up-down staircase, which closes in on the level that an observer can just see.
-import ./level { Level, Millionths }
+import ./level { Level, Millionths, is_rounded_mean }
 import ./response { Response }
 
 pub type Step = Level where it > 0
@@ -266,21 +266,8 @@ pub fn Staircase.threshold(self) -> Level? {
   if counted.is_empty() { return none }
 
   var total: i128 = 0
-  for level in counted { total += level.units }
-  half = if total < 0 { -counted.size / 2 } else { counted.size / 2 }
-  Level.units(Int((total + half) / counted.size))
-}
-
-// Whether no level is nearer to the exact mean. Of two that are as near, it's the one further
-// from 0.
-pub spec fn is_rounded_mean(mean: Level, levels: [Level]) -> Bool {
-  total = levels.sum(level => level.units)
-  twice_the_error = 2 * (mean.units * levels.size - total)
-  if total < 0 {
-    -levels.size <= twice_the_error < levels.size
-  } else {
-    -levels.size < twice_the_error <= levels.size
-  }
+  for reversal in counted { total += reversal.units }
+  level.mean(total, counted.size)
 }
 
 // Whether a staircase took in just these answers, and kept just the reversals that they announced.
