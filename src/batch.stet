@@ -1,10 +1,10 @@
 // Many sessions with consecutive seeds. Each is added to the figures and dropped before the next.
 import ./design { Design }
 import ./estimates { Estimate, Estimates }
-import ./faults { Fault, Watcher }
+import ./faults { Fault }
 import ./observer { Observer }
 import ./seeded
-import ./session { Session, Transcript }
+import ./session { Event, Session, Transcript }
 
 part batch_rules
 
@@ -32,7 +32,7 @@ pub type Batch {
   claim every track: Size {
     are_counted(@cut_short.get(track), seeds_cut_short(@added, track))
   }
-  claim @faulty_sessions == @added.count(it => not it.faults.is_empty())
+  claim @faulty_sessions == @added.count(it => not it.session.faults.is_empty())
   claim every fault: Fault { are_counted(@faults.get(fault), seeds_with(@added, fault)) }
 
 pub fn run(design: Design, observer: Observer, first_seed: u64, sessions: SessionCount) -> Batch {
@@ -56,12 +56,18 @@ pub fn run(design: Design, observer: Observer, first_seed: u64, sessions: Sessio
     invariant batch.added.size == at and seeded.simulate.calls.size == at
 
     seed = batch.seed_at(at)
-    var watcher = Watcher()
-    finished = with Transcript = edit watcher { seeded.simulate(design, observer, seed) }
-    batch.add(seed, finished, watcher.faults)
+    finished = with Transcript = Unprinted {} { seeded.simulate(design, observer, seed) }
+    batch.add(seed, finished)
   }
 
   batch
+}
+
+// The transcript of a session that's only summarized.
+type Unprinted {}
+
+Unprinted is Transcript {
+  fn add(self, _depth: Int, _event: Event) {}
 }
 
 pub fn Batch.sessions(self) -> Size { @lengths.size }
@@ -69,12 +75,12 @@ pub fn Batch.sessions(self) -> Size { @lengths.size }
 // The seed of the session at this position, counted from 0.
 pub fn Batch.seed_at(self, at: Size) -> u64 { @first_seed + u64(at) }
 
-fn Batch.add(edit self, seed: u64, finished: Session, found: Set<Fault>) {
+fn Batch.add(edit self, seed: u64, finished: Session) {
   require finished.staircases.size == @estimates.size
-  claim identical(@added, old @added + [Added { seed, session: finished, faults: found }])
+  claim identical(@added, old @added + [Added { seed, session: finished }])
   claim @first_seed == old @first_seed and @estimates.size == old @estimates.size
 
-  @added = proof_only(@added + [Added { seed, session: finished, faults: found }])
+  @added = proof_only(@added + [Added { seed, session: finished }])
   @lengths.push(finished.trials)
   for at, staircase in finished.staircases {
     invariant @estimates.size == old @estimates.size
@@ -93,8 +99,8 @@ fn Batch.add(edit self, seed: u64, finished: Session, found: Set<Fault>) {
     if finished.steps_cut_short[at] > 0 { note(edit @cut_short, at, seed) }
   }
 
-  if not found.is_empty() { @faulty_sessions += 1 }
-  for fault in found {
+  if not finished.faults.is_empty() { @faulty_sessions += 1 }
+  for fault, _ in finished.faults.times {
     invariant every other: Fault {
       are_counted(
         @faults.get(other),

@@ -1,7 +1,7 @@
 // The terms in which a batch's claims describe its sessions.
 part of batch
 
-data Added { seed: u64, session: Session, faults: Set<Fault> }
+data Added { seed: u64, session: Session }
 
 spec fn estimates_in(added: [Added], track: Int) -> [Estimate] {
   added.flat_map(it => if it.session.staircases.get(track)?.threshold() is some(threshold) {
@@ -22,7 +22,7 @@ spec fn seeds_cut_short(added: [Added], track: Int) -> [u64] {
 }
 
 spec fn seeds_with(added: [Added], fault: Fault) -> [u64] {
-  added.filter(it => it.faults.has(fault)).map(it => it.seed)
+  added.filter(it => it.session.faults.has(fault)).map(it => it.seed)
 }
 
 // Whether it has the number of these seeds and the first of them, or is none if there are none.

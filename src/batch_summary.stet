@@ -48,9 +48,7 @@ fn thresholds(design: Design, observer: Observer, batch: Batch) -> Text {
   for at, track in design.tracks {
     rows.push(row(track.name(), batch.estimates[at], summary.true_level(observer, design, track)))
     if batch.cut_short.get(at) is some(occurrences) {
-      cautions.add(
-        "Take care: {track.name()} ran into the end of its range {how_often(occurrences)}.\n"
-      )
+      cautions.add(faults.range_caution(track.name(), how_often(occurrences)))
     }
   }
 
@@ -79,7 +77,7 @@ fn row(name: Str, estimates: Estimates, true_level: TrueLevel) -> List<Text> {
 fn verdict(design: Design, batch: Batch) -> Text {
   if batch.faulty_sessions == 0 { return "\nEvery session went as designed." }
 
-  lines = faults.in_order(design, batch.faults.keys())
+  lines = faults.in_design_order(design, batch.faults.keys())
     .map(fault => "\n  {fault.describe()} {how_often(batch.faults[fault])}")
   "\n{batch.faulty_sessions.with_commas()} of {sessions(batch.sessions())} didn't go as designed:"
     + lines.join("")

@@ -93,7 +93,7 @@ fn rehearse_observer(design: Design, name: Str, observer: Observer, seed: u64) -
 
 fn print_summary(design: Design, finished: Session, model: Observer?) -> Bool {
   Console.print(summary.text(design, finished, model))
-  summary.problems(finished).is_empty()
+  finished.faults.is_empty()
 }
 
 const max_file_bytes = 20_000_000

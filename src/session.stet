@@ -3,6 +3,7 @@ import random
 import ./conditions { Condition, Factor, Values, has_values }
 import ./deferral { Deferral }
 import ./design { Block, Design, Order, Stimulus, Track, stimulus_factor }
+import ./faults { Fault, Faults }
 import ./goal { Goal, Progress }
 import ./outlook { Later }
 import ./pass { Pass }
@@ -57,10 +58,8 @@ pub type Session {
   pub readonly staircases: List<Staircase>,  // One for each track.
   pub readonly steps_cut_short: List<Int>,  // How often each track ran into the end of its range.
   pub readonly tallies: Map<Text, Tally> = Map(),  // For each block that was begun, by its name.
-  pub readonly breaches: Map<Text, Int> = Map(),  // How often each restriction was broken.
-  pub readonly missed_goals: List<Text> = [],
+  pub readonly faults: Faults = Faults(),
   pub readonly trials: Int = 0,
-  pub readonly is_complete: Bool = false,
 }
 
 data OutOfResponses {}
@@ -80,6 +79,11 @@ pub fn run(design: Design, take rng: random.Rng) -> Session {
     has_started(Staircase(track.procedure), starts_of(at), result.staircases[at])
   }
 
+  // Rules 4 and 11: its faults have each breach and missed goal in the transcript, and no other.
+  claim every fault: Fault {
+    if fault != :ran_out { result.faults.has(fault) == is_told(fault) }
+  }
+
   staircases = design.tracks.map(track => Staircase(track.procedure))
   var session = Session {
     rng,
@@ -92,10 +96,12 @@ pub fn run(design: Design, take rng: random.Rng) -> Session {
   for block in design.blocks {
     invariant follows_transcript(fresh, session)
 
-    session.run_block(block, Context {}) catch OutOfResponses(_) { return session }
+    session.run_block(block, Context {}) catch OutOfResponses(_) {
+      session.faults.add_running_out()
+      return session
+    }
   }
 
-  session.is_complete = true
   session
 }
 
@@ -301,9 +307,7 @@ fn Session.run_trials(edit self, block: Block, stimuli: Map<Text, Stimulus>, con
     })
   }
 
-  if block.goal is some(goal) and not is_goal_met {
-    @missed_goals.push("{title} never reached {goal.describe()}")
-  }
+  if block.goal is some(goal) and not is_goal_met { @faults.add_miss(block.name, title, goal) }
 
   Transcript.add(context.depth, :ended(Ending {
     block: block.name,
@@ -433,6 +437,7 @@ fn Session.note_order(
 ) {
   claim is_within(depth)
   claim every track: Int { answers_to(track).is_empty() and starts_of(track).is_empty() }
+  claim has_told_faults(old @faults, @faults)
   claim turns(depth).is_empty()
   claim history.seen == old history.seen + [condition]
   claim marks(depth) == breaches_due(block.restrictions, history.seen)
@@ -441,9 +446,10 @@ fn Session.note_order(
   for done, at in broken {
     invariant marks(depth)
       == broken[..done].map(it => block.restrictions[it]).map(it => Mark.breach(it.describe()))
+    invariant has_told_faults(old @faults, @faults)
 
     restriction = block.restrictions[at].describe()
-    @breaches.increment(restriction)
+    @faults.add_breach(restriction)
     Transcript.add(depth, :breached(Breach {
       culprit,
       is_trial: block.content is :trial(_),

@@ -146,10 +146,32 @@ spec fn starts_in(event: Event, track: Int) -> [Start?] {
   }
 }
 
+// Whether the transcript tells of this fault.
+spec fn is_told(fault: Fault) -> Bool {
+  any call in Transcript.add.calls { tells_of(call.args.event, fault) }
+}
+
+spec fn tells_of(event: Event, fault: Fault) -> Bool {
+  match fault {
+    :broken(restriction) => event is :breached(breach) and breach.restriction == restriction
+    :missed(block, goal) => event is :ended(ending)
+      and ending.block == block
+      and ending.goal == goal
+      and not ending.is_goal_met
+    :ran_out => false
+  }
+}
+
+// The account has gained each fault that the transcript tells of, and no other.
+spec fn has_told_faults(before: Faults, after: Faults) -> Bool {
+  every fault: Fault { after.has(fault) == (before.has(fault) or is_told(fault)) }
+}
+
 // Each staircase has taken in the start and the answers that the transcript has for its own track,
-// and no others.
+// and no others. The faults are the transcript's too.
 spec fn follows_transcript(before: Session, after: Session) -> Bool {
   identical(after.tracks, before.tracks)
+    and has_told_faults(before.faults, after.faults)
     and after.staircases.size == before.staircases.size
     and every at, staircase in after.staircases {
       has_taken(before.staircases[at], answers_to(at), staircase)

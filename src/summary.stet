@@ -2,6 +2,7 @@
 import unicode
 import ./conditions
 import ./design { Block, Design, Track }
+import ./faults
 import ./level { Millionths }
 import ./observer { Observer }
 import ./session { Session }
@@ -11,18 +12,6 @@ pub fn text(design: Design, session: Session, model: Observer?) -> Text {
   design.blocks.map(block => balance(block, session)).join("")
     + thresholds(design, session, model)
     + verdict(session)
-}
-
-// The ways in which the session departed from its design.
-pub fn problems(session: Session) -> List<Text> {
-  var found = List<Text>()
-  for restriction, count in session.breaches {
-    found.push("{restriction} was broken {count.with_noun("time", "times")}")
-  }
-
-  found.extend(session.missed_goals)
-  if not session.is_complete { found.push("the responses ran out before its end") }
-  found
 }
 
 // A table for this block and each one inside it, of how often the conditions came up.
@@ -81,7 +70,7 @@ fn thresholds(design: Design, session: Session, model: Observer?) -> Text {
 
     if session.steps_cut_short[at] > 0 {
       times = session.steps_cut_short[at].with_noun("time", "times")
-      cautions.add("Take care: {track.name()} ran into the end of its range {times}.\n")
+      cautions.add(faults.range_caution(track.name(), times))
     }
   }
 
@@ -112,10 +101,9 @@ pub fn TrueLevel.describe(self) -> Text {
 
 fn verdict(session: Session) -> Text {
   trials = session.trials.with_noun("trial", "trials")
-  found = problems(session)
-  if found.is_empty() { return "\nThe session went as designed, in {trials}." }
+  if session.faults.is_empty() { return "\nThe session went as designed, in {trials}." }
   "\nThe session didn't go as designed, in {trials}:"
-    + found.map(problem => "\n  {problem}").join("")
+    + session.faults.describe().map(line => "\n  {line}").join("")
 }
 
 pub fn section(title: Str, body: Str) -> Text {
