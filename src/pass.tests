@@ -1,5 +1,5 @@
 import random
-import ./planner
+import ./ordering/bounded_search
 
 test "weights are dealt out in rounds" { expect Pass([3, 1, 2]).waiting() == [0, 1, 2, 0, 2, 0] }
 
@@ -33,7 +33,7 @@ test "whatever happens on the way, a complete pass is balanced" (
       }
       :put_back => pass.put_back_next()
       :swap_last => pass.swap_last(rng.below(pass.waiting().size))
-      :shuffle => pass.reorder_waiting(planner.plan([], [], pass.waiting(), edit rng).order)
+      :shuffle => pass.reorder_waiting(bounded_search.plan([], [], pass.waiting(), edit rng).order)
     }
   }
 

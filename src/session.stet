@@ -1,16 +1,16 @@
 // Runs a design from its first trial to its last, and tells the transcript what happens.
 import random
 import ./conditions { Condition, Factor, Values, has_values }
-import ./deferral { Deferral }
+import ./ordering/deferral { Deferral }
 import ./design { Block, Design, Order, Stimulus, Track, stimulus_factor }
 import ./faults { Fault, Faults }
 import ./goal { Goal, Progress }
-import ./outlook { Later }
+import ./ordering/outlook { Later }
 import ./pass { Pass }
-import ./planner
+import ./ordering/bounded_search
 import ./response { Subject }
 import ./restriction { History, Restriction, ends_in_breach }
-import ./solver { Solver }
+import ./ordering/full_search { FullSearch }
 import ./staircase { Answer, Staircase, Start, has_started, has_taken }
 import ./trial { Source, Trial }
 
@@ -54,7 +54,7 @@ pub data Tally { complete_passes: Int = 0, by_condition: List<Outcomes> }
 pub type Session {
   rng: random.Rng,
   tracks: List<Track>,
-  solvers: Map<Text, Solver> = Map(),  // For each block that has needed one, by its name.
+  searches: Map<Text, FullSearch> = Map(),  // For each block that has needed one, by its name.
   pub readonly staircases: List<Staircase>,  // One for each track.
   pub readonly steps_cut_short: List<Int>,  // How often each track ran into the end of its range.
   pub readonly tallies: Map<Text, Tally> = Map(),  // For each block that was begun, by its name.
@@ -476,16 +476,16 @@ fn Session.arrange(
   if block.order == :fixed { return :fixed_order }
 
   later = later_than(block, number, pass)
-  if solver.is_for(block.restrictions, pass.declared) {
+  if full_search.is_for(block.restrictions, pass.declared) {
     edit own =
-      @solvers.get_or_insert_by(block.name, () => Solver(block.restrictions, pass.declared))
+      @searches.get_or_insert_by(block.name, () => FullSearch(block.restrictions, pass.declared))
     if own.shuffle(history.seen, pass.waiting(), later.passes, edit @rng) is some(order) {
       pass.reorder_waiting(order)
       return :not_found
     }
   }
 
-  plan = planner.plan(block.restrictions, history.seen, pass.waiting(), edit @rng, later)
+  plan = bounded_search.plan(block.restrictions, history.seen, pass.waiting(), edit @rng, later)
   pass.reorder_waiting(plan.order)
   cause_of(plan.is_impossible)
 }

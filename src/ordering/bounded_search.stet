@@ -5,7 +5,7 @@
 // Hamiltonian path, so for those it makes a bounded number of attempts, and keeps the best.
 import random
 import ./outlook { Later, Outlook }
-import ./restriction { Restriction }
+import ../restriction { Restriction }
 import ./stir { stir }
 
 pub data Plan {

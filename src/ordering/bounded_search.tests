@@ -2,8 +2,8 @@ import ./orders {
   Midway, best_orders, breaches_in, crowded_rules, draw_midway, fewest_breaches, orders_of,
   restricted,
 }
-import ./pass { Pass }
-import ./restriction { Rule }
+import ../pass { Pass }
+import ../restriction { Rule }
 
 type OneOfFour = Size where it < 4
 type SmallLimit = Size where 1 <= it <= 3

@@ -1,8 +1,8 @@
-// Finds the best orders of a small pass by trying them all, to check the planner and the solver.
+// Finds the best orders of a small pass by trying them all, to check both searches.
 import random
 import ./outlook { Later }
-import ./pass { Pass }
-import ./restriction { History, Restriction, Rule }
+import ../pass { Pass }
+import ../restriction { History, Restriction, Rule }
 
 pub fn restricted(rules: [Rule]) -> List<Restriction> {
   rules.map(rule => Restriction { line: 1, text: "", rule })

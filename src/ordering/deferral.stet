@@ -1,7 +1,7 @@
 // A long pass can't be planned again after every spoiled trial. So those wait at the back, while
 // the others carry on in their order for a short stretch, or until that would do harm.
 import ./outlook { Later, Outlook }
-import ./restriction { Restriction }
+import ../restriction { Restriction }
 
 // A stretch is this part of what's waiting, so planning costs about this many times as much as it
 // would with nothing spoiled.

@@ -5,12 +5,12 @@ import ./orders {
 test "the full search gives one of the best of all orders, or none if they all have a breach" {
   second = each(1..crowded_rules.size)
   restrictions = restricted([crowded_rules[each(0..second)], crowded_rules[second]])
-  var rng = random.new(1), solvers = Map<List<Size>, Solver>()
+  var rng = random.new(1), searches = Map<List<Size>, FullSearch>()
   for _ in 0..60 {
     Midway { seen, waiting, later } = draw_midway(edit rng)
-    edit solver = solvers.get_or_insert(later.counts, Solver(restrictions, later.counts))
+    edit search = searches.get_or_insert(later.counts, FullSearch(restrictions, later.counts))
     best = best_orders(restrictions, seen, waiting, later)
-    match solver.shuffle(seen, waiting, later.passes, edit rng) {
+    match search.shuffle(seen, waiting, later.passes, edit rng) {
       some(order) => expect best.has(order) and breaches_in(restrictions, seen, order) == 0
       none => expect breaches_in(restrictions, seen, best[0]) > 0
     }
@@ -28,16 +28,16 @@ test "each of the best orders is about as likely, whatever the full search has d
   second = each(1..crowded_rules.size)
   restrictions = restricted([crowded_rules[each(0..second)], crowded_rules[second]])
   is_counted = each(false, true)
-  var rng = random.new(2), solvers = Map<List<Size>, Solver>()
+  var rng = random.new(2), searches = Map<List<Size>, FullSearch>()
   for _ in 0..30 {
     Midway { seen, waiting, later } = draw_midway(edit rng)
     best = best_orders(restrictions, seen, waiting, later)
     if breaches_in(restrictions, seen, best[0]) > 0 { continue }
 
     // A pass this small would hardly ever run out of plain shuffles.
-    edit solver = solvers.get_or_insert(later.counts, Solver(restrictions, later.counts))
-    if is_counted { solver.plain_shuffles = 0 }
-    expect_even(best, () => solver.shuffle(seen, waiting, later.passes, edit rng))
+    edit search = searches.get_or_insert(later.counts, FullSearch(restrictions, later.counts))
+    if is_counted { search.plain_shuffles = 0 }
+    expect_even(best, () => search.shuffle(seen, waiting, later.passes, edit rng))
   }
 }
 
@@ -46,9 +46,9 @@ test "a run that nothing ends leaves no passes to look ahead for beyond its limi
   (limit, earliest) = each((9, 1), (10, 2), (14, 2), (15, 3))
   best = orders_of([0, 0, 0, 0, 1]).filter(order => order[earliest..4].has(1))
   restrictions = restricted([:run(3, [0, 1]), :run(limit, [0, 0])])
-  var solver = Solver(restrictions, [4, 1]), rng = random.new(3)
-  expect_even(best, () => solver.shuffle([], best[0], 9, edit rng))
-  expect solver.shuffle(List.filled(limit, Size(1)), [0], 0, edit rng) is none
+  var search = FullSearch(restrictions, [4, 1]), rng = random.new(3)
+  expect_even(best, () => search.shuffle([], best[0], 9, edit rng))
+  expect search.shuffle(List.filled(limit, Size(1)), [0], 0, edit rng) is none
 }
 
 test "the largest pass is shuffled evenly where hardly any order will do" {
@@ -60,7 +60,7 @@ test "the largest pass is shuffled evenly where hardly any order will do" {
       List.filled_by(8, it => it != (first + 1) % 8),
     ),
   )
-  var solver = Solver(restricted(rules), List.filled(8, Size(2))), rng = random.new(4)
+  var search = FullSearch(restricted(rules), List.filled(8, Size(2))), rng = random.new(4)
   rounds = List.filled_by(8, first => List.filled_by(16, at => Size((first + at) % 8)))
-  expect_even(rounds, () => solver.shuffle([], rounds[0], 1_000_000_000, edit rng))
+  expect_even(rounds, () => search.shuffle([], rounds[0], 1_000_000_000, edit rng))
 }

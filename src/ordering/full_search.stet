@@ -1,13 +1,13 @@
 // Shuffles a small pass so that it meets all of its restrictions together, if any order does, and
-// so that the most later passes can. Each of those orders is equally likely. A solver serves one
-// block for a whole session, and remembers what it has worked out.
+// so that the most later passes can. Each of those orders is equally likely. A FullSearch serves
+// one block for a whole session, and remembers what it has worked out.
 import random
-import ./restriction { Restriction, Rule }
+import ../restriction { Restriction, Rule }
 
 const most_entries = 16
 const most_conditions = 8
 
-// Whether to use a solver for a block. For a lone restriction, the planner misses nothing either.
+// Whether to use it for a block. For a lone restriction, the bounded search misses nothing either.
 pub fn is_for(restrictions: [Restriction], counts: [Size]) -> Bool {
   restrictions.size > 1 and counts.size <= most_conditions and counts.sum() <= most_entries
 }
@@ -18,7 +18,7 @@ data Tail { last: Size?, runs: List<Int> }
 // How many there are of each condition.
 type Counts = [u8; most_conditions]
 
-// A point in a pass. `tail` is a position in the solver's list of them.
+// A point in a pass. `tail` is a position in the search's list of them.
 data State { tail: Size, left: Counts }
 
 // For each state, how many orders of what's left have a good enough reach. The table holds for any
@@ -28,7 +28,7 @@ data Table { orders: Map<State, Int> = Map(), best_refused: Int = 0, worst_accep
 // A state's *reach* is how many passes in a row can meet every rule, beginning with its own.
 const endless = Int.max_value()
 
-pub type Solver {
+pub type FullSearch {
   rules: List<Rule>,
   longest: Int,  // The most conditions that can come up without breaking a rule that isn't listed.
   counts: List<Size>,  // How often each condition is in a pass.
@@ -40,7 +40,7 @@ pub type Solver {
   tables: List<Table> = [],
 }
 
-pub fn Solver.new(restrictions: [Restriction], counts: [Size]) -> Solver {
+pub fn FullSearch.new(restrictions: [Restriction], counts: [Size]) -> FullSearch {
   // A run that no condition can end is the same in every order. Following it would give each pass
   // tails of its own, so that the search never came back to a state.
   var rules = List<Rule>(), longest = endless
@@ -53,11 +53,11 @@ pub fn Solver.new(restrictions: [Restriction], counts: [Size]) -> Solver {
     }
   }
 
-  Solver { rules, longest, counts }
+  FullSearch { rules, longest, counts }
 }
 
 // Returns none, and leaves `rng` alone, if no order of what's waiting meets every restriction.
-pub fn Solver.shuffle(
+pub fn FullSearch.shuffle(
   edit self,
   seen: [Size],
   waiting: [Size],
@@ -88,7 +88,7 @@ pub fn Solver.shuffle(
 }
 
 // Shuffles with no regard to the rules, and returns whether the order reaches the goal.
-fn Solver.try_shuffle(
+fn FullSearch.try_shuffle(
   edit self,
   edit order: List<Size>,
   start: State,
@@ -107,7 +107,13 @@ fn Solver.try_shuffle(
 }
 
 // Counts the orders that reach the goal, draws a number below that, and finds the order with it.
-fn Solver.draw(edit self, edit order: List<Size>, start: State, goal: Int, edit rng: random.Rng) {
+fn FullSearch.draw(
+  edit self,
+  edit order: List<Size>,
+  start: State,
+  goal: Int,
+  edit rng: random.Rng,
+) {
   claim is_permutation(order, old order)
 
   var table = match @tables.find_where(it => it.suits(goal)) {
@@ -135,7 +141,7 @@ fn Solver.draw(edit self, edit order: List<Size>, start: State, goal: Int, edit 
 
 fn Table.suits(self, goal: Int) -> Bool { @best_refused < goal <= @worst_accepted }
 
-fn Solver.count(edit self, state: State, goal: Int, edit table: Table) -> Int {
+fn FullSearch.count(edit self, state: State, goal: Int, edit table: Table) -> Int {
   if table.orders.get(state) is some(known) { return known }
 
   if state.is_complete() {
@@ -158,7 +164,7 @@ fn Solver.count(edit self, state: State, goal: Int, edit table: Table) -> Int {
   orders
 }
 
-fn Solver.reach(edit self, state: State) -> Int {
+fn FullSearch.reach(edit self, state: State) -> Int {
   if @reaches.get(state) is some(known) { return known }
 
   // If the search comes back to this state before it's done, passes can go round for ever.
@@ -183,7 +189,7 @@ fn Solver.reach(edit self, state: State) -> Int {
 fn State.is_complete(self) -> Bool { @left == [0; most_conditions] }
 
 // Returns none if there's none of this condition left, or it would break a rule.
-fn Solver.after(edit self, state: State, condition: Size) -> State? {
+fn FullSearch.after(edit self, state: State, condition: Size) -> State? {
   if state.left[condition] == 0 { return none }
 
   if @steps[state.tail].is_empty() {
@@ -198,7 +204,7 @@ fn Solver.after(edit self, state: State, condition: Size) -> State? {
   State { tail: try @steps[state.tail][condition], left }
 }
 
-fn Solver.position_of(edit self, tail: Tail) -> Size {
+fn FullSearch.position_of(edit self, tail: Tail) -> Size {
   if @positions.get(tail) is some(known) { return known }
   position = @tails.size
   @positions[tail] = position

@@ -1,7 +1,7 @@
 // Follows an order as it's built, and foresees the cost that can no longer be avoided: its
 // breaches, and the later passes that its ending leaves unable to meet a rule. This only guides the
-// planner: what's reported comes from restriction.History.
-import ./restriction { Restriction, Rule }
+// bounded search: what's reported comes from restriction.History.
+import ../restriction { Restriction, Rule }
 
 // A rule tells only a few kinds of condition apart. For a run, kind 0 is free and each group is
 // another kind. A ban has these four.
