@@ -2,7 +2,8 @@
 import unicode
 import ./conditions { Factor }
 import ./level
-import ./session { Breach, Cause, Ending, Event, Presentation, Transcript }
+import ./ordering { Cause }
+import ./session { Breach, Ending, Event, Presentation, Transcript }
 import ./staircase { Start }
 import ./trial { Trial }
 

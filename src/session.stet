@@ -1,16 +1,14 @@
-// Runs a design from its first trial to its last, and tells the transcript what happens.
+// Runs a design from its first trial to its last, and tells the transcript what happens. The
+// orders are chosen in ordering.stet.
 import random
 import ./conditions { Condition, Factor, Values, has_values }
-import ./ordering/deferral { Deferral }
 import ./design { Block, Design, Order, Stimulus, Track, stimulus_factor }
 import ./faults { Fault, Faults }
 import ./goal { Goal, Progress }
-import ./ordering/outlook { Later }
+import ./ordering { Cause, Orderer }
 import ./pass { Pass }
-import ./ordering/bounded_search
 import ./response { Subject }
 import ./restriction { History, Restriction, ends_in_breach }
-import ./ordering/full_search { FullSearch }
 import ./staircase { Answer, Staircase, Start, has_started, has_taken }
 import ./trial { Source, Trial }
 
@@ -36,9 +34,6 @@ pub data Presentation {
 // The culprit is a trial, or a condition of a block that has others inside it.
 pub data Breach { culprit: Text, is_trial: Bool, restriction: Text, cause: Cause }
 
-// Why the order of a pass might break a restriction.
-pub type Cause = fixed_order | impossible | not_found
-
 pub data Ending { block: Text, passes: Int, goal: Goal?, is_goal_met: Bool }
 
 pub port Transcript {
@@ -52,9 +47,8 @@ pub data Outcomes { done: Int = 0, correct: Int = 0, spoiled: Int = 0 }
 pub data Tally { complete_passes: Int = 0, by_condition: List<Outcomes> }
 
 pub type Session {
-  rng: random.Rng,
+  orderer: Orderer,
   tracks: List<Track>,
-  searches: Map<Text, FullSearch> = Map(),  // For each block that has needed one, by its name.
   pub readonly staircases: List<Staircase>,  // One for each track.
   pub readonly steps_cut_short: List<Int>,  // How often each track ran into the end of its range.
   pub readonly tallies: Map<Text, Tally> = Map(),  // For each block that was begun, by its name.
@@ -86,7 +80,7 @@ pub fn run(design: Design, take rng: random.Rng) -> Session {
 
   staircases = design.tracks.map(track => Staircase(track.procedure))
   var session = Session {
-    rng,
+    orderer: Orderer(rng),
     tracks: design.tracks,
     staircases,
     steps_cut_short: List.filled(staircases.size, 0),
@@ -191,20 +185,20 @@ fn Session.run_outer_pass(
   claim if succeeds { is_balanced(block, turns(context.depth), number) }
   claim continues_order(block, context.depth, old history, history)
 
-  var pass = new_pass(block)
-  cause = @arrange(block, number, history, edit pass)
-  while pass.next() is some(condition) {
+  var ordered = @orderer.begin_pass(block, number, history.seen)
+  while ordered.pass.next() is some(condition) {
     invariant is_within(context.depth)
     invariant follows_transcript(old self, self)
     invariant every turn in turns(context.depth) { turn.pass == number }
     invariant every at in 0..block.conditions.size {
-      times_done(turns(context.depth), number, at) == pass.completed().count(it => it == at)
+      times_done(turns(context.depth), number, at) == ordered.pass.completed().count(it => it == at)
     }
 
     invariant continues_order(block, context.depth, old history, history)
 
+    cause = ordered.cause_of_breach()
     @run_condition(block, children, order, context, number, condition, cause, edit history)
-    pass.complete_next()
+    ordered.pass.complete_next()
     @tallies[block.name].by_condition[condition].done += 1
   }
 
@@ -239,9 +233,7 @@ fn Session.run_each(edit self, blocks: [Block], order: Order, context: Context) 
   claim follows_transcript(old self, self)
   claim turns(context.depth - 1).is_empty() and marks(context.depth - 1).is_empty()
 
-  var positions = List.filled_by(blocks.size, at => at)
-  if order == :shuffled { @rng.shuffle(edit positions) }
-  for at in positions {
+  for at in @orderer.order_blocks(blocks.size, order) {
     invariant follows_transcript(old self, self)
 
     @run_block(blocks[at], context)
@@ -326,29 +318,28 @@ fn Session.run_pass(edit self, block: Block, depth: Int, number: Int, edit run: 
   claim continues_order(block, depth, old run.history, run.history)
   claim if succeeds { Subject.respond.calls.size == turns(depth).size }
 
-  var pass = new_pass(block), correct = 0, deferral: Deferral? = none
-  var cause = @arrange(block, number, run.history, edit pass)
-  while pass.next() is not none {
+  var ordered = @orderer.begin_pass(block, number, run.history.seen), correct = 0
+  while ordered.pass.next() is not none {
     invariant is_within(depth)
     invariant follows_transcript(old self, self)
     invariant every turn in turns(depth) { turn.pass == number }
     invariant every at in 0..block.conditions.size {
-      times_done(turns(depth), number, at) == pass.completed().count(it => it == at)
+      times_done(turns(depth), number, at) == ordered.pass.completed().count(it => it == at)
     }
 
     invariant continues_order(block, depth, old run.history, run.history)
     invariant Subject.respond.calls.size == turns(depth).size
 
-    trial = @present(block, depth, number, cause, edit run, edit pass)
+    trial = @present(block, depth, number, ordered.cause_of_breach(), edit run, edit ordered.pass)
     if trial.response == :correct { correct += 1 }
-    cause = @rearrange(block, number, run.history, trial, edit pass, edit deferral) else cause
+    @orderer.follow(edit ordered, block, run.history.seen, trial)
   }
 
   @tallies[block.name].complete_passes += 1
   correct
 }
 
-// Runs the next trial of a pass.
+// Runs the next trial of a pass. `cause` is reported with any breach.
 fn Session.present(
   edit self,
   block: Block,
@@ -457,82 +448,6 @@ fn Session.note_order(
       cause,
     }))
   }
-}
-
-fn new_pass(block: Block) -> Pass {
-  // What a seed's shuffle gives depends on the order that it starts from, and seeds are recorded.
-  copies = if block.order == :fixed { block.copies } else { 1 }
-  Pass(block.conditions.map(condition => Size(condition.count)), copies)
-}
-
-// Orders what's waiting in the pass of this number, and returns the cause of any breaches in it.
-fn Session.arrange(
-  edit self,
-  block: Block,
-  number: Int,
-  history: History,
-  edit pass: Pass,
-) -> Cause {
-  if block.order == :fixed { return :fixed_order }
-
-  later = later_than(block, number, pass)
-  if full_search.is_for(block.restrictions, pass.declared) {
-    edit own =
-      @searches.get_or_insert_by(block.name, () => FullSearch(block.restrictions, pass.declared))
-    if own.shuffle(history.seen, pass.waiting(), later.passes, edit @rng) is some(order) {
-      pass.reorder_waiting(order)
-      return :not_found
-    }
-  }
-
-  plan = bounded_search.plan(block.restrictions, history.seen, pass.waiting(), edit @rng, later)
-  pass.reorder_waiting(plan.order)
-  cause_of(plan.is_impossible)
-}
-
-// In a longer pass, it would take minutes to shuffle all the rest after each spoiled trial.
-const longest_to_reshuffle = 10_000
-
-// Keeps what's waiting in order after a trial. Returns the cause of any breaches, if that's new.
-fn Session.rearrange(
-  edit self,
-  block: Block,
-  number: Int,
-  history: History,
-  trial: Trial,
-  edit pass: Pass,
-  edit deferral: Deferral?,
-) -> Cause? {
-  is_spoiled = trial.response == :spoiled
-  if edit deferral is some(ongoing) {
-    ongoing.follow(trial.condition, is_spoiled)
-  } else if not is_spoiled {
-    return none
-  } else if block.order == :fixed or pass.size() <= longest_to_reshuffle {
-    return @arrange(block, number, history, edit pass)
-  } else if block.restrictions.is_empty() {
-    // The others are in a random order already, so this is as fair as shuffling them all.
-    pass.swap_last(@rng.below(pass.waiting().size))
-    return none
-  } else {
-    deferral =
-      Deferral(block.restrictions, history.seen, pass.waiting(), later_than(block, number, pass))
-  }
-
-  if edit deferral is some(ongoing) and ongoing.allows(pass.waiting()[0]) {
-    return if is_spoiled { cause_of(ongoing.is_impossible()) } else { none }
-  }
-
-  deferral = none
-  @arrange(block, number, history, edit pass)
-}
-
-fn later_than(block: Block, number: Int, pass: Pass) -> Later {
-  Later { passes: block.passes - number, counts: pass.declared }
-}
-
-fn cause_of(is_impossible: Bool) -> Cause {
-  if is_impossible { :impossible } else { :not_found }
 }
 
 fn Session.source_of(self, stimuli: Map<Text, Stimulus>, values: Values) -> Source {

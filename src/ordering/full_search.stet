@@ -7,9 +7,9 @@ import ../restriction { Restriction, Rule }
 const most_entries = 16
 const most_conditions = 8
 
-// Whether to use it for a block. For a lone restriction, the bounded search misses nothing either.
-pub fn is_for(restrictions: [Restriction], counts: [Size]) -> Bool {
-  restrictions.size > 1 and counts.size <= most_conditions and counts.sum() <= most_entries
+// Whether a pass that has each condition this often is small enough.
+pub fn can_take(counts: [Size]) -> Bool {
+  counts.size <= most_conditions and counts.sum() <= most_entries
 }
 
 // All that the rules need to know of what has come up: the last condition, and each rule's run.
