@@ -1,11 +1,11 @@
 // Chooses every order in a session: that of each pass, where a spoiled trial comes back, and that
 // of inner blocks. The two tables say which method applies when, and the methods are in ordering/.
-// This only proposes orders. It's restriction.History that finds their breaches.
+// They only propose orders, and restriction.History finds the breaches independently.
 //
 // Labs have recorded their seeds (rule 7), and all of a session's blocks draw on one stream of
-// random numbers. So nothing here or in ordering/ may change which numbers are drawn, or how
-// they're used, even to give an order that's just as good. A number that this rules out changing
-// says "Seeds depend on this".
+// random numbers. So no edit here or in ordering/ may change which numbers are drawn or how they're
+// used, even for an order that's just as good. Where a comment says that seeds depend on a number,
+// it can't be tuned.
 import random
 import ./design { Block, Order }
 import ./ordering/bounded_search

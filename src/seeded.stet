@@ -6,6 +6,7 @@ import ./response { Subject }
 import ./session { Session }
 
 // The observer has random numbers of its own, so a script of its responses gives the same session.
+// Labs have recorded their seeds (rule 7), so these numbers can't change.
 const order_stream = 0
 const observer_stream = 1
 

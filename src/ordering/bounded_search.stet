@@ -3,6 +3,8 @@
 //
 // One restriction is always met if it can be. Meeting several at once is as hard as finding a
 // Hamiltonian path, so for those it makes a bounded number of attempts, and keeps the best.
+//
+// Seeds depend on every number in this file, since each decides how many random numbers are drawn.
 import random
 import ./outlook { Later, Outlook }
 import ../restriction { Restriction }
@@ -72,7 +74,9 @@ fn search(edit best: List<Size>, to_beat: Int, start: Outlook, edit rng: random.
 // A count and not a time limit, so that a seed gives the same session on every machine.
 fn attempts_for(size: Size) -> Int { (100_000 / (size + 1)).clamp(30, 1000) }
 
-// Every spoiled trial has the rest planned again, so a pass of many thousands gets fewer for each.
+// A pass of up to 10,000 is planned again after every spoiled trial, and a longer restricted one
+// after each deferral. The cap keeps that quick, but leaves a pass of thousands less evenly
+// stirred.
 fn stirs_for(size: Size) -> Int { min(40 * size, 10_000) }
 
 // An order has about size^3 rotations, and in a tight one just a few of them may help.

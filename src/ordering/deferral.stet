@@ -4,7 +4,7 @@ import ./outlook { Later, Outlook }
 import ../restriction { Restriction }
 
 // A stretch is this part of what's waiting, so planning costs about this many times as much as it
-// would with nothing spoiled.
+// would with nothing spoiled. Seeds depend on this.
 const stretches = 20
 
 pub type Deferral { outlook: Outlook, trials_left: Int }

@@ -1,9 +1,10 @@
-// Shuffles a small pass so that it meets all of its restrictions together, if any order does, and
-// so that the most later passes can. Each of those orders is equally likely. A FullSearch serves
+// Searches every order of a small pass, for those that meet all of its restrictions together and
+// let the most later passes do so too. Each of those orders is equally likely. A FullSearch serves
 // one block for a whole session, and remembers what it has worked out.
 import random
 import ../restriction { Restriction, Rule }
 
+// Seeds depend on these, since they decide which search a pass gets.
 const most_entries = 16
 const most_conditions = 8
 
@@ -21,18 +22,29 @@ type Counts = [u8; most_conditions]
 // A point in a pass. `tail` is a position in the search's list of them.
 data State { tail: Size, left: Counts }
 
-// For each state, how many orders of what's left have a good enough reach. The table holds for any
-// goal that draws the same line between the endings that it has judged.
-data Table { orders: Map<State, Int> = Map(), best_refused: Int = 0, worst_accepted: Int = endless }
-
 // A state's *reach* is how many passes in a row can meet every rule, beginning with its own.
+// A *target* is the reach that an order must have.
 const endless = Int.max_value()
 
+// For each state, how many orders of what's left have an ending that reaches a target.
+data Table {
+  orders: Map<State, Int> = Map(),
+  best_refused: Int = 0,          // The highest reach of an ending that fell short of the target.
+  worst_accepted: Int = endless,  // The lowest reach of one that didn't.
+}
+
+// Whether the table's counts are right for this target too. The target falls as a block's passes go
+// by, but it only matters for which endings are accepted. Any target between these two reaches
+// would have judged every ending in the table the same way, so there's no need to count again.
+fn Table.suits(self, target: Int) -> Bool { @best_refused < target <= @worst_accepted }
+
 pub type FullSearch {
-  rules: List<Rule>,
-  longest: Int,  // The most conditions that can come up without breaking a rule that isn't listed.
-  counts: List<Size>,  // How often each condition is in a pass.
-  plain_shuffles: Int = 2000,  // How many to try before it counts the orders.
+  rules: List<Rule>,  // Those that an order can do something about.
+  // The lowest limit on a run that every condition belongs to. No order can end such a run, so this
+  // caps how many conditions can come up without a breach, counting all passes and spoiled trials.
+  most_turns: Int,
+  counts: List<Size>,          // How often each condition is in a pass.
+  plain_shuffles: Int = 2000,  // How many to try before it counts the orders. Seeds depend on this.
   tails: List<Tail> = [],
   positions: Map<Tail, Size> = Map(),
   steps: List<List<Size?>> = [],  // Once it's needed, the tail that each condition makes of a tail.
@@ -41,19 +53,20 @@ pub type FullSearch {
 }
 
 pub fn FullSearch.new(restrictions: [Restriction], counts: [Size]) -> FullSearch {
-  // A run that no condition can end is the same in every order. Following it would give each pass
-  // tails of its own, so that the search never came back to a state.
-  var rules = List<Rule>(), longest = endless
+  // A run that nothing ends, such as `at most 48 in a row of stimulus` with just one stimulus, is
+  // left out of the rules. It would give each pass tails of its own, so that the search never came
+  // back to a state.
+  var rules = List<Rule>(), most_turns = endless
   for restriction in restrictions {
     if restriction.rule is :run(limit, groups)
         and groups.all(it => it is not none and it == groups[0]) {
-      longest = min(longest, limit)
+      most_turns = min(most_turns, limit)
     } else {
       rules.push(restriction.rule)
     }
   }
 
-  FullSearch { rules, longest, counts }
+  FullSearch { rules, most_turns, counts }
 }
 
 // Returns none, and leaves `rng` alone, if no order of what's waiting meets every restriction.
@@ -66,33 +79,36 @@ pub fn FullSearch.shuffle(
 ) -> List<Size>? {
   claim if result is some(order) { is_permutation(order, waiting) }
 
-  room = @longest - seen.size - waiting.size
+  room = @most_turns - seen.size - waiting.size
   if room < 0 { return none }
 
   tail = Tail { last: seen.last(), runs: @rules.map(rule => run_at_end(rule, seen)) }
   var start = State { tail: @position_of(tail), left: [0; most_conditions] }
   for condition in waiting { start.left[condition] += 1 }
-  goal = min(@reach(start), 1 + min(later_passes, room / @counts.sum()))
-  if goal == 0 { return none }
 
-  // Loose restrictions leave the most states to count, but a plain shuffle soon meets them.
+  // There's no use in reaching past the last pass, or past the last that `most_turns` has room for.
+  target = min(@reach(start), 1 + min(later_passes, room / @counts.sum()))
+  if target == 0 { return none }
+
+  // Loose restrictions leave the most states to count, but a plain shuffle soon meets them. If
+  // the counts are there already, it draws from those, so seeds depend on which tables are kept.
   var order = copy waiting
-  if not @tables.any(table => table.suits(goal) and table.orders.has(start)) {
+  if not @tables.any(table => table.suits(target) and table.orders.has(start)) {
     for _ in 0..@plain_shuffles {
-      if @try_shuffle(edit order, start, goal, edit rng) { return order }
+      if @try_shuffle(edit order, start, target, edit rng) { return order }
     }
   }
 
-  @draw(edit order, start, goal, edit rng)
+  @draw(edit order, start, target, edit rng)
   order
 }
 
-// Shuffles with no regard to the rules, and returns whether the order reaches the goal.
+// Shuffles with no regard to the rules, and returns whether the order reaches the target.
 fn FullSearch.try_shuffle(
   edit self,
   edit order: List<Size>,
   start: State,
-  goal: Int,
+  target: Int,
   edit rng: random.Rng,
 ) -> Bool {
   claim is_permutation(order, old order)
@@ -103,29 +119,29 @@ fn FullSearch.try_shuffle(
     state = @after(state, order[at]) else return false
   }
 
-  @reach(state) >= goal
+  @reach(state) >= target
 }
 
-// Counts the orders that reach the goal, draws a number below that, and finds the order with it.
+// Counts the orders that reach the target, draws a number below that, and finds the order with it.
 fn FullSearch.draw(
   edit self,
   edit order: List<Size>,
   start: State,
-  goal: Int,
+  target: Int,
   edit rng: random.Rng,
 ) {
   claim is_permutation(order, old order)
 
-  var table = match @tables.find_where(it => it.suits(goal)) {
+  var table = match @tables.find_where(it => it.suits(target)) {
     some(at) => @tables.remove(at)
     none => Table {}
   }
 
-  var state = start, number = rng.below(@count(start, goal, edit table))
+  var state = start, number = rng.below(@count(start, target, edit table))
   for at in 0..order.size {
     for condition in 0..@counts.size {
       next = @after(state, condition) else continue
-      orders = @count(next, goal, edit table)
+      orders = @count(next, target, edit table)
       if number < orders {
         order.swap(at, order.find_last_where(it => it == condition) else panic("one is left"))
         state = next
@@ -139,14 +155,12 @@ fn FullSearch.draw(
   @tables.push(table)
 }
 
-fn Table.suits(self, goal: Int) -> Bool { @best_refused < goal <= @worst_accepted }
-
-fn FullSearch.count(edit self, state: State, goal: Int, edit table: Table) -> Int {
+fn FullSearch.count(edit self, state: State, target: Int, edit table: Table) -> Int {
   if table.orders.get(state) is some(known) { return known }
 
   if state.is_complete() {
     reach = @reach(state)
-    if reach < goal {
+    if reach < target {
       table.best_refused = max(table.best_refused, reach)
       return 0
     }
@@ -157,7 +171,7 @@ fn FullSearch.count(edit self, state: State, goal: Int, edit table: Table) -> In
 
   var orders = 0
   for condition in 0..@counts.size {
-    if @after(state, condition) is some(next) { orders += @count(next, goal, edit table) }
+    if @after(state, condition) is some(next) { orders += @count(next, target, edit table) }
   }
 
   table.orders[state] = orders

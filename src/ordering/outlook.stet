@@ -1,6 +1,6 @@
 // Follows an order as it's built, and foresees the cost that can no longer be avoided: its
 // breaches, and the later passes that its ending leaves unable to meet a rule. This only guides the
-// bounded search: what's reported comes from restriction.History.
+// bounded search and a deferral: what's reported comes from restriction.History.
 import ../restriction { Restriction, Rule }
 
 // A rule tells only a few kinds of condition apart. For a run, kind 0 is free and each group is
@@ -11,7 +11,7 @@ const only_first = 2
 const both = 3
 
 // The kind of the last condition, and how many of that kind there have been in a row.
-data Tail { kind: Size = 0, length: Int = 0 }
+data LastRun { kind: Size = 0, length: Int = 0 }
 
 // The passes that a block still has to come, and how many of each condition is in one.
 pub data Later { passes: Int = 0, counts: List<Size> = [] }
@@ -30,7 +30,7 @@ type RuleOutlook {
   commonest: List<(Size, Int)>,  // Each kind and how many it began with, from most to fewest.
   left_of_kind: List<Int>,
   left: Int,
-  tail: Tail,
+  last_run: LastRun,
   crowding: Crowding? = none,  // This is none unless the ending matters.
 }
 
@@ -52,21 +52,26 @@ fn RuleOutlook.new(rule: Rule, seen: [Size], waiting: [Size]) -> RuleOutlook {
 
   var left_of_kind = List.filled(max(kind_of.max() else 0, both) + 1, 0)
   for condition in waiting { left_of_kind[kind_of[condition]] += 1 }
-  tail = if seen.last() is some(last) { Tail { kind: kind_of[last], length } } else { Tail {} }
+  last_run = if seen.last() is some(last) {
+    LastRun { kind: kind_of[last], length }
+  } else {
+    LastRun {}
+  }
+
   commonest = List
     .filled_by(left_of_kind.size, kind => (Size(kind), left_of_kind[kind]))
     .sorted_by(((_, count)) => -count)
-  RuleOutlook { limit, kind_of, commonest, left_of_kind, left: waiting.size, tail }
+  RuleOutlook { limit, kind_of, commonest, left_of_kind, left: waiting.size, last_run }
 }
 
 // Returns whether the condition breaks the rule.
 fn RuleOutlook.place(edit self, condition: Size) -> Bool {
   kind = @kind_of[condition]
-  before = @tail
+  before = @last_run
   @left_of_kind[kind] -= 1
   @left -= 1
-  @tail = Tail { kind, length: if kind == before.kind { before.length + 1 } else { 1 } }
-  if @limit is some(limit) { return kind != 0 and @tail.length > limit }
+  @last_run = LastRun { kind, length: if kind == before.kind { before.length + 1 } else { 1 } }
+  if @limit is some(limit) { return kind != 0 and @last_run.length > limit }
   is_banned(before.kind, kind)
 }
 
@@ -79,15 +84,16 @@ fn RuleOutlook.breaches_across(self, order: [Size], cut: Int, end: Int) -> Int {
   if cut == end { return 0 }
 
   kind = @kind_of[order[cut]]
-  limit = @limit
-    else return Int(is_banned(if cut == 0 { @tail.kind } else { @kind_of[order[cut - 1]] }, kind))
+  limit = @limit else return Int(
+    is_banned(if cut == 0 { @last_run.kind } else { @kind_of[order[cut - 1]] }, kind)
+  )
 
   if kind == 0 { return 0 }
 
   var from = cut, to = cut
   while from > max(cut - limit, 0) and @kind_of[order[from - 1]] == kind { from -= 1 }
   while to < min(cut + limit, end) and @kind_of[order[to]] == kind { to += 1 }
-  carried = if from == 0 and kind == @tail.kind { @tail.length } else { 0 }
+  carried = if from == 0 and kind == @last_run.kind { @last_run.length } else { 0 }
   max(min(carried + cut - from, limit) + to - cut - limit, 0)
 }
 
@@ -101,7 +107,7 @@ fn RuleOutlook.unavoidable(self) -> Int {
 
       // The others split a kind into stretches of `limit`, and the first may be partly used up.
       own = @left_of_kind[kind]
-      used = if kind == @tail.kind { min(@tail.length, limit) } else { 0 }
+      used = if kind == @last_run.kind { min(@last_run.length, limit) } else { 0 }
       if own + used <= limit { continue }
       room = limit * (@left - own + 1) - used
       if own > room { return own - room }
@@ -112,7 +118,7 @@ fn RuleOutlook.unavoidable(self) -> Int {
 
   // Between two neutral conditions there's room for just one that's both first and second.
   neutral = @left_of_kind[neither]
-  if @tail.kind < only_first { return max(@left_of_kind[both] - neutral - 1, 0) }
+  if @last_run.kind < only_first { return max(@left_of_kind[both] - neutral - 1, 0) }
   is_trapped = neutral == 0 and @left_of_kind[only_second] > 0
   max(@left_of_kind[both] - neutral, Int(is_trapped))
 }
@@ -144,14 +150,14 @@ fn RuleOutlook.stretch(self) -> Int { @limit else 1 }
 fn RuleOutlook.least_backlog(self, kind: Size) -> Int {
   own = @left_of_kind[kind]
   if @limit is some(limit) {
-    used = if kind == @tail.kind { min(@tail.length, limit) } else { 0 }
+    used = if kind == @last_run.kind { min(@last_run.length, limit) } else { 0 }
     return max(used + own - limit * (@left - own), 0)
   }
 
   // Any condition that's first takes up the same room.
   neutral = @left_of_kind[neither]
   is_left_open = neutral == 0 and @left_of_kind[only_first] > 0
-  max(Int(@tail.kind >= only_first) + own - neutral, Int(is_left_open))
+  max(Int(@last_run.kind >= only_first) + own - neutral, Int(is_left_open))
 }
 
 // The backlog if `order` came next.
@@ -162,7 +168,7 @@ fn RuleOutlook.backlog_after(self, kind: Size, order: [Size]) -> Int {
     length += 1
   }
 
-  if length == order.size and kind == @tail.kind { length + @tail.length } else { length }
+  if length == order.size and kind == @last_run.kind { length + @last_run.length } else { length }
 }
 
 // How many later passes can't meet the rule for the backlog of its crowded kind.
@@ -177,10 +183,10 @@ fn RuleOutlook.least_cost(self, breach_cost: Int) -> Int {
 }
 
 fn RuleOutlook.forecast(edit self, condition: Size, breach_cost: Int) -> Int {
-  tail = @tail
+  before = @last_run
   cost = breach_cost * Int(@place(condition)) + @least_cost(breach_cost)
   @put_back(condition)
-  @tail = tail
+  @last_run = before
   cost
 }
 
@@ -189,8 +195,14 @@ fn RuleOutlook.put_back(edit self, condition: Size) {
   @left += 1
 }
 
+pub type Outlook {
+  rules: List<RuleOutlook>,
+  // The most later passes that an ending could lose, summed over the rules.
+  passes_at_stake: Int = 0,
+}
+
 // A later pass that's lost costs 1, and a breach costs more than losing them all.
-pub type Outlook { rules: List<RuleOutlook>, breach_cost: Int = 1 }
+fn Outlook.breach_cost(self) -> Int { @passes_at_stake + 1 }
 
 pub fn Outlook.new(restrictions: [Restriction], seen: [Size], waiting: [Size]) -> Outlook {
   Outlook { rules: restrictions.map(it => RuleOutlook(it.rule, seen, waiting)) }
@@ -203,16 +215,15 @@ pub fn Outlook.look_ahead(edit self, later: Later, for_every_rule: Bool = false)
     if for_every_rule or rule.unavoidable() == 0 { rule.crowding = rule.crowding_in(later) }
   }
 
-  at_stake = @rules.sum(rule => rule.crowding?.passes else 0)
-  @breach_cost = at_stake + 1
-  at_stake > 0
+  @passes_at_stake = @rules.sum(rule => rule.crowding?.passes else 0)
+  @passes_at_stake > 0
 }
 
 // Puts a condition next in the order, and returns the cost of the rules that it breaks.
 pub fn Outlook.place(edit self, condition: Size) -> Int {
   var breaches = 0
   for edit rule in @rules { breaches += Int(rule.place(condition)) }
-  @breach_cost * breaches
+  @breach_cost() * breaches
 }
 
 // Has the condition that was just placed come up once more.
@@ -224,12 +235,13 @@ pub fn Outlook.put_back(edit self, condition: Size) {
 pub fn Outlook.is_impossible(self) -> Bool { @rules.any(rule => rule.unavoidable() > 0) }
 
 // No order of what's left costs less than this. With one rule, some order costs just as much.
-pub fn Outlook.unavoidable(self) -> Int { @rules.sum(rule => rule.least_cost(@breach_cost)) }
+pub fn Outlook.unavoidable(self) -> Int { @rules.sum(rule => rule.least_cost(@breach_cost())) }
 
 // The same if `condition` came next, counting its own breaches. This leaves the outlook as it was.
 pub fn Outlook.forecast(edit self, condition: Size) -> Int {
+  breach_cost = @breach_cost()
   var cost = 0
-  for edit rule in @rules { cost += rule.forecast(condition, @breach_cost) }
+  for edit rule in @rules { cost += rule.forecast(condition, breach_cost) }
   cost
 }
 
@@ -242,7 +254,7 @@ pub fn Outlook.cost_across(self, order: [Size], cuts: [Int]) -> Int {
     for rule in @rules { breaches += rule.breaches_across(order, cut, end) }
   }
 
-  if @breach_cost == 1 { return breaches }  // There's no pass to lose.
-  @breach_cost * breaches
+  if @passes_at_stake == 0 { return breaches }
+  @breach_cost() * breaches
     + @rules.sum(rule => rule.passes_lost(kind => rule.backlog_after(kind, order)))
 }

@@ -3,7 +3,7 @@
 import random
 import ./outlook { Outlook }
 
-// Moving a stretch takes time in proportion to its length.
+// Moving a stretch takes time in proportion to its length. Seeds depend on this.
 const longest_stretch = 300
 
 // Returns how much less the order costs. `start` is the outlook before any of it.
