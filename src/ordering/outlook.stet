@@ -197,12 +197,10 @@ fn RuleOutlook.put_back(edit self, condition: Size) {
 
 pub type Outlook {
   rules: List<RuleOutlook>,
-  // The most later passes that an ending could lose, summed over the rules.
-  passes_at_stake: Int = 0,
+  is_any_pass_at_stake: Bool = false,  // Whether an ending could lose a later pass.
+  // A later pass that's lost costs 1, and a breach more than losing them all.
+  breach_cost: Int = 1,
 }
-
-// A later pass that's lost costs 1, and a breach costs more than losing them all.
-fn Outlook.breach_cost(self) -> Int { @passes_at_stake + 1 }
 
 pub fn Outlook.new(restrictions: [Restriction], seen: [Size], waiting: [Size]) -> Outlook {
   Outlook { rules: restrictions.map(it => RuleOutlook(it.rule, seen, waiting)) }
@@ -215,15 +213,17 @@ pub fn Outlook.look_ahead(edit self, later: Later, for_every_rule: Bool = false)
     if for_every_rule or rule.unavoidable() == 0 { rule.crowding = rule.crowding_in(later) }
   }
 
-  @passes_at_stake = @rules.sum(rule => rule.crowding?.passes else 0)
-  @passes_at_stake > 0
+  at_stake = @rules.sum(rule => rule.crowding?.passes else 0)
+  @breach_cost = at_stake + 1
+  @is_any_pass_at_stake = at_stake > 0
+  @is_any_pass_at_stake
 }
 
 // Puts a condition next in the order, and returns the cost of the rules that it breaks.
 pub fn Outlook.place(edit self, condition: Size) -> Int {
   var breaches = 0
   for edit rule in @rules { breaches += Int(rule.place(condition)) }
-  @breach_cost() * breaches
+  @breach_cost * breaches
 }
 
 // Has the condition that was just placed come up once more.
@@ -235,13 +235,12 @@ pub fn Outlook.put_back(edit self, condition: Size) {
 pub fn Outlook.is_impossible(self) -> Bool { @rules.any(rule => rule.unavoidable() > 0) }
 
 // No order of what's left costs less than this. With one rule, some order costs just as much.
-pub fn Outlook.unavoidable(self) -> Int { @rules.sum(rule => rule.least_cost(@breach_cost())) }
+pub fn Outlook.unavoidable(self) -> Int { @rules.sum(rule => rule.least_cost(@breach_cost)) }
 
 // The same if `condition` came next, counting its own breaches. This leaves the outlook as it was.
 pub fn Outlook.forecast(edit self, condition: Size) -> Int {
-  breach_cost = @breach_cost()
   var cost = 0
-  for edit rule in @rules { cost += rule.forecast(condition, breach_cost) }
+  for edit rule in @rules { cost += rule.forecast(condition, @breach_cost) }
   cost
 }
 
@@ -254,7 +253,7 @@ pub fn Outlook.cost_across(self, order: [Size], cuts: [Int]) -> Int {
     for rule in @rules { breaches += rule.breaches_across(order, cut, end) }
   }
 
-  if @passes_at_stake == 0 { return breaches }
-  @breach_cost() * breaches
+  if not @is_any_pass_at_stake { return breaches }
+  @breach_cost * breaches
     + @rules.sum(rule => rule.passes_lost(kind => rule.backlog_after(kind, order)))
 }
