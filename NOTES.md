@@ -20,7 +20,6 @@
 ### Reading a design
 - Any kind of space separates words, even a no-break one. Lines end with LF or CR LF, and any other break between words is refused, even in a comment.
 - Block names are unique in a design. A name is one word with none of `= * : , [ ] { } #`, and a staircase's can't begin like a number.
-- Levels have at most 12 digits before the point, and blocks nest at most 1,000 deep.
 - A weight of any size is accepted in a factor that no block crosses. Weights don't count toward a staircase's tracks.
 - A restriction can name only what its own block crosses or shows, and only a block that shows trials can have a goal.
 
