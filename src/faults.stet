@@ -26,7 +26,12 @@ pub type Faults {
 
 pub fn Faults.new() -> Faults { Faults {} }
 
-pub fn Faults.is_empty(self) -> Bool { @times.is_empty() }
+pub fn Faults.is_empty(self) -> Bool {
+  claim result == every fault: Fault { not @has(fault) }
+
+  prove if not @times.is_empty() { @has(@times.keys()[0]) }
+  @times.is_empty()
+}
 
 pub fn Faults.has(self, fault: Fault) -> Bool { @times.has(fault) }
 
