@@ -85,7 +85,7 @@ A level is a number in your own unit, with up to 6 decimals, and lower is fainte
 `factor cue: valid*3 invalid` names a factor and its values. Here `valid` comes up three times as often as `invalid`, and the 3 is its *weight*.
 
 ### `block NAME { … }`
-A block's *conditions* are all the combinations of what it crosses and what it shows. One *pass* through the block has each of them, as often as its weights and copies say. A block has either a `show` line or other blocks inside it, which all run for each of its conditions.
+A block's *conditions* are all the combinations of what it crosses and what it shows. One *pass* through the block has each of them, as often as its weights and copies say, and those are its *entries*. A block has either a `show` line or other blocks inside it, which all run for each of its conditions.
 
 | Line | Meaning |
 |-|-|
