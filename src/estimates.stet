@@ -86,6 +86,8 @@ pub fn Estimates.deviation(self) -> Millionths? {
   prove squared_distances(@all, @count, @total) == @count * scatter.value()
   prove @count * @count * (@count - 1) == @count * pairs.value()
   proof scale_fraction(root, scatter.value(), pairs.value(), @count)
+
+  // The root is rounded by its bound from above too, which scales in the same way.
   proof scale_fraction(root + 1, scatter.value(), pairs.value(), @count)
   Millionths.units(root)
 }
